@@ -1,0 +1,23 @@
+# Notes
+
+## Open questions about the spec
+- **Does "cut out a range of columns" remove them, or copy them?** Both are offered. `cut` removes
+  the columns and returns them, and `slice` copies them. A cut isn't a gap edit, so it's the one
+  edit that takes items out of a row.
+- **In a join, what if both alignments have a gap at the same place in the common row?** Nothing
+  says that those columns correspond, so they're kept apart, with the first alignment's on the left.
+  Some tools overlay them, which is narrower but lines up items that nobody compared.
+- **What if two alignments have several rows in common?** They could disagree on how those line up,
+  so the join is refused until the others are removed from one side.
+
+## Rules that must always hold
+1. Opening, closing or sliding never changes my rows' items or their order, and moves only the
+   items that I asked it to.
+2. All rows have the same number of columns, and each item has a column of its own among them.
+3. A position carries to the item in the same column, or, if it faces a gap, to the two items around
+   that gap. A span carries to exactly the items that lie under it.
+4. A slide goes as far as I asked, unless an item or the edge is in its way, and then it stops there.
+5. A cut loses nothing: each item is in the piece or in what's left, lined up as it was.
+6. A join keeps all that each alignment had lined up, and lines up nothing new except through an
+   item of the common row.
+7. An edit that's refused changes nothing.
