@@ -1,0 +1,120 @@
+// Says which column each of a row's items is in, without knowing what the items are.
+//
+// Only the gaps are stored, as runs. The gaps after the last item aren't stored at all, since they
+// reach to the alignment's edge, wherever that is.
+
+// The largest Size. Columns are numbered below it, so sums of a few of them can't overflow.
+pub const max_width = 1 << 56
+
+// A run of gaps that ends just before the item at `position`. `total` counts the gaps in this run
+// and all earlier ones, so that a binary search can find an item by its position or by its column.
+type Run { position: Size, total: Size }
+
+// No run is empty and no two touch, so layouts that look the same are equal.
+pub type Layout { pub readonly size: Size, runs: List<Run> }
+  claim is_rising(@runs)
+  claim every run in @runs {
+    run.position < @size and run.total > 0 and @size + run.total <= max_width
+  }
+
+// Returns a layout of `size` items with no gaps between them.
+pub fn Layout.solid(size: Size) -> Layout {
+  claim result.size == size
+  claim every position in 0..size { result.column(position) == position }
+
+  Layout { size, runs: [] }
+}
+
+pub fn Layout.column_of(self, position: Int) -> Size {
+  require 0 <= position < @size
+  claim result == @column(position)
+
+  position + total_before(@runs, runs_up_to(@runs, position))
+}
+
+// Returns the column that follows the last item, or 0 if there are no items.
+pub fn Layout.end(self) -> Size {
+  claim result == @gap_start(@size)
+  claim every position in 0..@size { @column(position) < result }
+
+  @size + total_before(@runs, @runs.size)
+}
+
+// Counts the items to the left of a column.
+pub fn Layout.items_before(self, column: Size) -> Size {
+  claim result <= @size
+  claim every position in 0..@size { (position < result) == (@column(position) < column) }
+
+  next = @runs.partition_point(run => run.position + run.total <= column)
+  min(column - total_before(@runs, next), @runs.get(next)?.position else @size)
+}
+
+// Adds `count` items after the last one, side by side, with the first of them in `column`.
+pub fn Layout.push(edit self, column: Size, count: Size) {
+  proved require column >= @gap_start(@size), column + count <= max_width
+  claim @size == old @size + count
+  claim every position in 0..@size {
+    @column(position)
+      == if position < old @size {
+        (old self).column(position)
+      } else {
+        column + position - old @size
+      }
+  }
+
+  if count > 0 and column > @end() { @runs.push(Run { position: @size, total: column - @size }) }
+  @size += count
+}
+
+// Counts the runs that are to the left of the item at a position.
+fn runs_up_to(runs: [Run], position: Int) -> Size {
+  proved require is_rising(runs)
+  claim result <= runs.size
+  claim every index, run in runs { (index < result) == (run.position <= position) }
+
+  runs.partition_point(run => run.position <= position)
+}
+
+// Counts the gaps in the runs before an index.
+fn total_before(runs: [Run], index: Size) -> Size {
+  require index <= runs.size
+
+  if index == 0 { 0 } else { runs[index - 1].total }
+}
+
+// The column of the item at a position. All of the package's claims are in terms of this.
+pub spec fn Layout.column(self, position: Int) -> Int { position + gaps_before(@runs, position) }
+
+// The first column after the item that precedes a position.
+pub spec fn Layout.gap_start(self, position: Int) -> Int {
+  if position == 0 { 0 } else { @column(position - 1) + 1 }
+}
+
+spec fn gaps_before(runs: [Run], position: Int) -> Int {
+  claim result >= 0
+  claim every run in runs {
+    if run.position <= position { run.total <= result }
+  }
+
+  claim result == 0 or any run in runs { run.position <= position and run.total == result }
+
+  last = runs.last() else return 0
+  earlier = gaps_before(runs[..runs.size - 1], position)
+  if last.position <= position { max(earlier, last.total) } else { earlier }
+}
+
+spec fn is_rising(runs: [Run]) -> Bool {
+  every j in 0..runs.size {
+    every i in 0..j {
+      runs[i].position < runs[j].position and runs[i].total < runs[j].total
+    }
+  }
+}
+
+// Items keep their order, and no two share a column.
+pub proof fn stays_in_order(layout: Layout, first: Int, second: Int) {
+  about layout.column(first), layout.column(second)
+  claim if first <= second {
+    layout.column(second) - layout.column(first) >= second - first
+  }
+}
