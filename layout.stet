@@ -85,6 +85,9 @@ fn total_before(runs: [Run], index: Size) -> Size {
 // The column of the item at a position. All of the package's claims are in terms of this.
 pub spec fn Layout.column(self, position: Int) -> Int { position + gaps_before(@runs, position) }
 
+// All the items are in the first `width` columns.
+pub spec fn Layout.fits(self, width: Int) -> Bool { @gap_start(@size) <= width }
+
 // The first column after the item that precedes a position.
 pub spec fn Layout.gap_start(self, position: Int) -> Int {
   if position == 0 { 0 } else { @column(position - 1) + 1 }
