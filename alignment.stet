@@ -17,6 +17,10 @@ pub data Span { start: Int, end: Int }
 
 pub fn Span.new(start: Int, end: Int) -> Span { Span { start, end } }
 
+// What a row has in a column: the position of an item, or a gap with the positions of the items
+// around it. A gap at the row's start has nothing before it, and one at its end has nothing after.
+pub type Place = item(Int) | gap(Int?, Int?)
+
 pub type Problem =
   | no_such_row(Text)
   | duplicate_row(Text)
@@ -106,6 +110,59 @@ pub fn Alignment.column_of(self, name: Str, position: Int) -> Int fails Problem 
   row.layout.column_of(position)
 }
 
+// Says what a row has in a column.
+pub fn Alignment.locate(self, name: Str, column: Int) -> Place fails Problem {
+  claim succeeds == (@has(name) and 0 <= column < @width)
+  claim if succeeds { @is_place(name, column, result) }
+
+  row = @row(name)
+  @check_column(column)
+  row.locate(column)
+}
+
+// Returns what each row has in a column, in the order of `names`, with none for a gap.
+pub fn Alignment.column<T: Owned + Copy>(self, column: Int) -> List<T?> fails Problem {
+  @check_column(column)
+  @rows.map((_, row) => {
+    if row.locate(column) is :item(position) { some(row.items[position]) } else { none }
+  })
+}
+
+// Carries a position in one row to the place that it faces in another.
+pub fn Alignment.carry(self, source: Str, position: Int, target: Str) -> Place fails Problem {
+  claim succeeds == (@has(source) and @has(target) and 0 <= position < @size_of(source))
+  claim if succeeds { @is_place(target, @where_is(source, position), result) }
+
+  @locate(target, @column_of(source, position))
+}
+
+// Carries a span of positions in one row to the items that another has in the same columns, from
+// that of the span's first item to that of its last. If those columns are all gaps, the result is
+// the empty span between the two items around them. An empty span stays empty, and keeps to the
+// left edge of the item at its position, or else to the alignment's end.
+pub fn Alignment.carry_span(self, source: Str, span: Span, target: Str) -> Span fails Problem {
+  claim succeeds == (@has(source) and @has(target) and span.is_within(@size_of(source)))
+  claim if succeeds and span.start < span.end {
+    result.is_within(@size_of(target)) and every position in 0..@size_of(target) {
+      (position < result.start) == (@where_is(target, position) < @where_is(source, span.start))
+        and (position < result.end)
+          == (@where_is(target, position) <= @where_is(source, span.end - 1))
+    }
+  }
+
+  claim if succeeds and span.start == span.end { result.start == result.end }
+
+  @positions_in(target, @columns_of(source, span))
+}
+
+// Returns the columns that a span of positions covers, including any gaps between its items.
+pub fn Alignment.columns_of(self, name: Str, span: Span) -> Span fails Problem {
+  row = @row(name)
+  span.check_within(row.items.size)
+  start = if span.start < row.items.size { row.layout.column_of(span.start) } else { @width }
+  Span(start, if span.start < span.end { row.layout.column_of(span.end - 1) + 1 } else { start })
+}
+
 // Returns the positions of the items that a row has in some columns.
 pub fn Alignment.positions_in(self, name: Str, columns: Span) -> Span fails Problem {
   claim succeeds == (@has(name) and columns.is_within(@width))
@@ -138,6 +195,17 @@ fn Alignment.row(self, name: Str) -> edit Row<T> fails Problem {
   @rows.get(name) else fail Problem.no_such_row(name)
 }
 
+fn Alignment.check_column(self, column: Int) {
+  if not (0 <= column < @width) { fail Problem.no_such_column(column) }
+}
+
+fn Row.locate(self, column: Size) -> Place {
+  next = @layout.items_before(column)
+  has_next = next < @layout.size
+  if has_next and @layout.column_of(next) == column { return :item(next) }
+  :gap(if next > 0 { next - 1 } else { none }, if has_next { next } else { none })
+}
+
 fn Row.positions_in(self, columns: Span) -> Span {
   require columns.is_within(max_width)
 
@@ -160,6 +228,26 @@ pub spec fn Alignment.size_of(self, name: Str) -> Int { @rows.get(name)?.items.s
 // The column of a row's item.
 pub spec fn Alignment.where_is(self, name: Str, position: Int) -> Int {
   if @rows.get(name) is some(row) { row.layout.column(position) } else { 0 }
+}
+
+// The place is the row's item in the column, or else its nearest item on each side that has one.
+pub spec fn Alignment.is_place(self, name: Str, column: Int, place: Place) -> Bool {
+  size = @size_of(name)
+  match place {
+    :item(position) => 0 <= position < size and @where_is(name, position) == column
+    :gap(before, after) => {
+      (before is none or before is some(left) and 0 <= left < size)
+        and (after is none or after is some(right) and 0 <= right < size)
+        and (before else -1) + 1 == (after else size)
+        and every position in 0..size {
+          if position < (after else size) {
+            @where_is(name, position) < column
+          } else {
+            @where_is(name, position) > column
+          }
+        }
+    }
+  }
 }
 
 // Every row but one has the same items in the same columns.
