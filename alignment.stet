@@ -27,6 +27,7 @@ pub type Problem =
   | no_such_position(Int)
   | no_such_column(Int)
   | bad_span(Span)
+  | too_wide
 
 Problem is Shown {
   fn text(self) -> Text {
@@ -36,6 +37,7 @@ Problem is Shown {
       :no_such_position(position) => "the row has no item at position {position}"
       :no_such_column(column) => "there's no column {column}"
       :bad_span(span) => "the span {span.start}..{span.end} runs backward or is out of range"
+      :too_wide => "an alignment can't have more than {max_width} columns"
     }
   }
 }
@@ -52,8 +54,39 @@ pub type Alignment<T: Owned> { pub readonly width: Size, rows: Map<Text, Row<T>>
 // Returns an alignment with no rows and no columns.
 pub fn Alignment.new() -> Alignment<T> { Alignment { width: 0, rows: Map() } }
 
-// Adds a row in which `blank` stands for a gap, as '-' does in "GA--TC". If the row is shorter or
-// longer than the others, whichever is shorter gets gaps at its end.
+// Adds a row whose items fill the columns that `gaps` leaves free. The gaps go from left to right,
+// as `Alignment.gaps` returns them. If the row is shorter or longer than the others, whichever is
+// shorter gets gaps at its end.
+pub fn Alignment.add_row(edit self, name: Str, take items: List<T>, gaps: [Span] = [])
+    fails Problem {
+  claim if fails { identical(self, old self) }
+  claim if gaps.is_empty() { fails == (old self).has(name) }
+  claim if succeeds {
+    identical(@rows[name].items, old items) and @differs_only_in(name, old self)
+  }
+
+  if @has(name) { fail Problem.duplicate_row(name) }
+  var placed = Layout.solid(0), column: Size = 0
+  for gap in gaps {
+    invariant placed.size <= items.size and placed.fits(column)
+    invariant column + items.size - placed.size <= max_width
+
+    // A gap can't overlap the one before it, or start beyond where the items can reach.
+    row_end = column + items.size - placed.size
+    if not (column <= gap.start <= row_end and gap.start <= gap.end) { fail Problem.bad_span(gap) }
+    if gap.end - gap.start > max_width - row_end { fail Problem.too_wide }
+    placed.push(column, gap.start - column)
+    column = gap.end
+  }
+
+  remaining = items.size - placed.size
+  placed.push(column, remaining)
+  @width = max(@width, column + remaining)
+  @rows[name] = Row { items, layout: placed }
+}
+
+// Adds a row as `add_row` does, from cells in which `blank` stands for a gap, as '-' does in
+// "GA-T".
 pub fn Alignment.add_padded<T: Owned + Copy + Equal>(edit self, name: Str, cells: [T], blank: T)
     fails Problem {
   claim fails == (old self).has(name)
@@ -98,6 +131,16 @@ pub fn Alignment.items(self, name: Str) -> [T] fails Problem {
   from self
 
   @row(name).items
+}
+
+// Returns the columns of each run of gaps in a row, from left to right. With `items`, that's all it
+// takes to save the row.
+pub fn Alignment.gaps(self, name: Str) -> List<Span> fails Problem {
+  row = @row(name)
+  var gaps = List<Span>()
+  row.layout.each_gap((start, end) => gaps.push(Span(start, end)))
+  if row.layout.end() < @width { gaps.push(Span(row.layout.end(), @width)) }
+  gaps
 }
 
 // Returns the column that holds the item at a position.

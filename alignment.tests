@@ -72,3 +72,33 @@ test "an empty span stays beside the item that follows it" {
   expect rows.carry_span("b", Span(1, 1), "a") == Span(4, 4)
   expect rows.carry_span("b", Span(3, 3), "a") == Span(7, 7)
 }
+
+test "a row can be saved as its items and its runs of gaps" {
+  rows = aligned("a=-GA--T-")
+  expect rows.gaps("a") == [Span(0, 1), Span(3, 5), Span(6, 7)]
+  var loaded = Alignment<u8>.new()
+  loaded.add_row("a", rows.items("a"), rows.gaps("a"))
+  loaded.add_row("b", "GAT".bytes)
+  expect picture(loaded) == "a=-GA--T- b=GAT----"
+  expect loaded.add_row("b", []) fails :duplicate_row("b")
+}
+
+test "gaps that touch become one run, and an empty one is no run" {
+  var rows = Alignment<u8>.new()
+  rows.add_row("a", "GAT".bytes, [Span(0, 0), Span(1, 2), Span(2, 4)])
+  expect rows.gaps("a") == [Span(1, 4)]
+}
+
+test "gaps that are out of order, overlap or lie beyond the items are refused" {
+  var rows = aligned("a=GA")
+  second = each(Span(0, 1), Span(2, 4), Span(4, 3), Span(6, 7), Span(Int.min_value(), 4))
+  expect rows.add_row("b", "GAT".bytes, [Span(1, 3), second]) fails :bad_span(_)
+  expect picture(rows) == "a=GA"
+}
+
+test "a row can reach the last column, and no further" {
+  var rows = Alignment<u8>.new()
+  expect rows.add_row("a", "GA".bytes, [Span(1, each(max_width, Int.max_value()))]) fails :too_wide
+  rows.add_row("a", "GA".bytes, [Span(1, max_width - 1)])
+  expect rows.width == max_width and rows.column(max_width - 1) == [some('A')]
+}

@@ -49,6 +49,13 @@ pub fn Layout.items_before(self, column: Size) -> Size {
   min(column - total_before(@runs, next), @runs.get(next)?.position else @size)
 }
 
+// Calls `visit` with the start and end columns of each run of gaps, from left to right.
+pub fn Layout.each_gap(self, visit: fn(Int, Int)) {
+  for index, run in @runs {
+    visit(run.position + total_before(@runs, index), run.position + run.total)
+  }
+}
+
 // Adds `count` items after the last one, side by side, with the first of them in `column`.
 pub fn Layout.push(edit self, column: Size, count: Size) {
   proved require column >= @gap_start(@size), column + count <= max_width
