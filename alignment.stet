@@ -9,6 +9,8 @@ must only panic explicitly
 
 import ./layout { Layout }
 
+part editing
+
 // The most columns that an alignment can have, which is also the size of the largest List.
 pub const max_width = layout.max_width
 
@@ -27,6 +29,8 @@ pub type Problem =
   | no_such_position(Int)
   | no_such_column(Int)
   | bad_span(Span)
+  | negative_count(Int)
+  | not_a_gap(Int)
   | too_wide
 
 Problem is Shown {
@@ -37,6 +41,8 @@ Problem is Shown {
       :no_such_position(position) => "the row has no item at position {position}"
       :no_such_column(column) => "there's no column {column}"
       :bad_span(span) => "the span {span.start}..{span.end} runs backward or is out of range"
+      :negative_count(count) => "a count can't be negative, but it's {count}"
+      :not_a_gap(column) => "the row has an item in column {column}"
       :too_wide => "an alignment can't have more than {max_width} columns"
     }
   }
@@ -271,6 +277,19 @@ pub spec fn Alignment.size_of(self, name: Str) -> Int { @rows.get(name)?.items.s
 // The column of a row's item.
 pub spec fn Alignment.where_is(self, name: Str, position: Int) -> Int {
   if @rows.get(name) is some(row) { row.layout.column(position) } else { 0 }
+}
+
+// The column that follows a row's last item.
+pub spec fn Alignment.end_of(self, name: Str) -> Int {
+  if @size_of(name) == 0 { 0 } else { @where_is(name, @size_of(name) - 1) + 1 }
+}
+
+// Both have the same rows, with the same items in the same order.
+pub spec fn Alignment.has_items_of(self, before: Alignment<T>) -> Bool {
+  every name: Text {
+    @has(name) == before.has(name)
+      and if @has(name) { identical(@rows[name].items, before.rows[name].items) }
+  }
 }
 
 // The place is the row's item in the column, or else its nearest item on each side that has one.

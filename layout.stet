@@ -73,6 +73,29 @@ pub fn Layout.push(edit self, column: Size, count: Size) {
   @size += count
 }
 
+// Moves the items from a position on, by making the gap before them longer or shorter.
+pub fn Layout.shift_from(edit self, first: Size, distance: Int) {
+  proved require first <= @size
+  proved require if first < @size {
+    @column(first) + distance >= @gap_start(first) and @fits(max_width - distance)
+  }
+
+  claim @size == old @size
+  claim every position in 0..@size {
+    @column(position) == (old self).column(position) + if position < first { 0 } else { distance }
+  }
+
+  if first == @size { return }
+  index = runs_up_to(@runs, first - 1)
+  earlier = total_before(@runs, index)
+  if @runs.get(index)?.position != first {
+    @runs.insert(index, Run { position: first, total: earlier })
+  }
+
+  for edit run in @runs[index..] { run.total += distance }
+  if @runs[index].total == earlier { @runs.remove(index) }
+}
+
 // Counts the runs that are to the left of the item at a position.
 fn runs_up_to(runs: [Run], position: Int) -> Size {
   proved require is_rising(runs)
