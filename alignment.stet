@@ -279,6 +279,13 @@ pub spec fn Alignment.where_is(self, name: Str, position: Int) -> Int {
   if @rows.get(name) is some(row) { row.layout.column(position) } else { 0 }
 }
 
+// The number of gaps just before a row's item, or at the row's end if the position is its size.
+pub spec fn Alignment.gap_before(self, name: Str, position: Int) -> Int {
+  start = if position == 0 { 0 } else { @where_is(name, position - 1) + 1 }
+  end = if position == @size_of(name) { @width } else { @where_is(name, position) }
+  end - start
+}
+
 // The column that follows a row's last item.
 pub spec fn Alignment.end_of(self, name: Str) -> Int {
   if @size_of(name) == 0 { 0 } else { @where_is(name, @size_of(name) - 1) + 1 }

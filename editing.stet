@@ -56,6 +56,48 @@ pub fn Alignment.close_gap(edit self, name: Str, column: Int, count: Int = 1) fa
   row.layout.shift_from(inside.start, -count)
 }
 
+// Slides the items at a span of positions into the gaps beside them, to the right if `distance` is
+// positive and to the left if it's negative. The block keeps any gaps inside it, and stops at the
+// first item in its way or at the alignment's edge. Returns the distance that it moved.
+pub fn Alignment.slide(edit self, name: Str, block: Span, distance: Int) -> ignorable Int
+    fails Problem {
+  spec before = old self
+
+  claim succeeds == (before.has(name) and block.is_within(before.size_of(name)))
+  claim if fails { identical(self, before) }
+  claim @has_items_of(before) and @differs_only_in(name, before) and @width == before.width
+  claim if succeeds {
+    min(distance, 0) <= result <= max(distance, 0) and every position in 0..@size_of(name) {
+      was = before.where_is(name, position)
+      @where_is(name, position) == if block.has(position) { was + result } else { was }
+    }
+  }
+
+  // It only stops short when it's touching an item or an edge.
+  claim if succeeds and block.start < block.end {
+    (result >= distance or @gap_before(name, block.end) == 0)
+      and (result <= distance or @gap_before(name, block.start) == 0)
+  }
+
+  edit row = @rows.get(name) else fail Problem.no_such_row(name)
+  block.check_within(row.items.size)
+  if block.start == block.end { return 0 }
+  edit placed = row.layout
+  moved =
+    distance.clamp(-placed.gap_before(block.start, @width), placed.gap_before(block.end, @width))
+
+  // The gap that shrinks goes first, so that no item is ever pushed past the edge.
+  if moved > 0 {
+    placed.shift_from(block.end, -moved)
+    placed.shift_from(block.start, moved)
+  } else if moved < 0 {
+    placed.shift_from(block.start, moved)
+    placed.shift_from(block.end, -moved)
+  }
+
+  moved
+}
+
 // A run of gaps can start at any column, or just after the last one.
 fn check_run(column: Int, count: Int, width: Size) {
   if not (0 <= column <= width) { fail Problem.no_such_column(column) }

@@ -42,3 +42,33 @@ test "a gap outside the alignment is refused" {
   expect rows.close_gap("a", 3, each(2, Int.max_value())) fails :no_such_column(4)
   expect picture(rows) == "a=G-A-"
 }
+
+test "a block slides into the gaps beside it, and keeps those inside it" {
+  var rows = aligned("a=G--A-T---C b=GATTACAGAT")
+  expect rows.slide("a", Span(1, 3), 2) == 2
+  expect picture(rows) == "a=G----A-T-C b=GATTACAGAT"
+  expect rows.slide("a", Span(1, 3), -3) == -3
+  expect picture(rows) == "a=G-A-T----C b=GATTACAGAT"
+}
+
+test "a slide stops at the first item in its way" {
+  var rows = aligned("a=G-A--T---")
+  expect rows.slide("a", Span(1, 2), each(3, Int.max_value())) == 2
+  expect picture(rows) == "a=G---AT---"
+  expect rows.slide("a", Span(1, 2), 1) == 0
+  expect rows.slide("a", Span(1, 2), Int.min_value()) == -3
+  expect picture(rows) == "a=GA---T---"
+}
+
+test "a slide stops at the alignment's edge" {
+  var rows = aligned("a=-GA--")
+  expect rows.slide("a", Span(0, 2), 9) == 2 and picture(rows) == "a=---GA"
+  expect rows.slide("a", Span(0, 2), -9) == -3 and picture(rows) == "a=GA---"
+}
+
+test "an empty block goes nowhere, and one outside the row is refused" {
+  var rows = aligned("a=G--A")
+  expect rows.slide("a", Span(1, 1), 1) == 0
+  expect rows.slide("a", Span(1, 3), -1) fails :bad_span(Span(1, 3))
+  expect picture(rows) == "a=G--A"
+}

@@ -49,6 +49,17 @@ pub fn Layout.items_before(self, column: Size) -> Size {
   min(column - total_before(@runs, next), @runs.get(next)?.position else @size)
 }
 
+// Counts the gaps just before the item at a position. For the position after the last item, it
+// counts those that are left in a row of `width` columns.
+pub fn Layout.gap_before(self, position: Size, width: Size) -> Size {
+  require position <= @size
+  proved require @fits(width)
+  claim @gap_start(position) + result == if position == @size { width } else { @column(position) }
+
+  if position == @size { return width - @end() }
+  @column_of(position) - if position == 0 { 0 } else { @column_of(position - 1) + 1 }
+}
+
 // Calls `visit` with the start and end columns of each run of gaps, from left to right.
 pub fn Layout.each_gap(self, visit: fn(Int, Int)) {
   for index, run in @runs {
