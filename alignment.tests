@@ -1,4 +1,4 @@
-import ./helpers { aligned, picture }
+import ./tests/helpers { aligned, picture }
 
 test "a row keeps its items apart from its gaps" {
   rows = aligned("a=-GA--T-")

@@ -1,5 +1,5 @@
 import ./alignment { Span, max_width }
-import ./helpers { aligned, picture }
+import ./tests/helpers { aligned, picture }
 
 test "opening a gap uses the row's last gaps before it widens the alignment" {
   var rows = aligned("a=GATT b=GT--")

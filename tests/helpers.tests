@@ -1,4 +1,4 @@
-import ./alignment { Alignment }
+import alignment { Alignment }
 
 // Builds an alignment from a picture such as "a=GA-T b=G-CT".
 pub fn aligned(picture: Str) -> Alignment<u8> {

@@ -1,0 +1,70 @@
+// A plain version of the package, written from the spec. It stores every cell of every row, and
+// calls none of the package's code.
+
+import alignment { Place, Span }
+
+pub const blank = -1
+
+// Each cell is an item or `blank`.
+pub data Grid { rows: List<List<Int>>, width: Int }
+
+// Adds gaps at the ends of the rows, until all are as long as the longest.
+pub fn Grid.fill_out(edit self) {
+  for row in @rows { @width = max(@width, row.size) }
+  for edit row in @rows { row.grow_to(@width, blank) }
+}
+
+// Returns the columns that hold a row's items.
+pub fn Grid.taken(self, row: Int) -> List<Int> {
+  List.filled_by(@width, column => column).filter(column => @rows[row][column] != blank)
+}
+
+pub fn Grid.locate(self, row: Int, column: Int) -> Place {
+  taken = @taken(row)
+  if taken.find(column) is some(position) { return :item(position) }
+  :gap(taken.find_last_where(other => other < column), taken.find_where(other => other > column))
+}
+
+pub fn Grid.carry_span(self, source: Int, span: Span, target: Int) -> Span {
+  first = @taken(source).get(span.start) else @width
+  start = @taken(target).count(column => column < first)
+  if span.start == span.end { return Span(start, start) }
+  last = @taken(source)[span.end - 1]
+  Span(start, start + @taken(target).count(column => first <= column <= last))
+}
+
+// Each edit returns false or none if it's refused.
+
+pub fn Grid.open_gap(edit self, row: Int, column: Int, count: Int) -> Bool {
+  if column < 0 or column > @width or count < 0 { return false }
+  edit cells = @rows[row]
+  for _ in 0..count { cells.insert(column, blank) }
+  while cells.size > max(@width, column + count) and cells.last() == blank { cells.pop() }
+  @fill_out()
+  true
+}
+
+pub fn Grid.close_gap(edit self, row: Int, column: Int, count: Int) -> Bool {
+  cells = @rows[row].slice(column, column + count) else return false
+  if cells.any(cell => cell != blank) { return false }
+  @rows[row].remove_range(column, column + count)
+  @fill_out()
+  true
+}
+
+// Moves the block one column at a time, for as long as the cell ahead of it is blank.
+pub fn Grid.slide(edit self, row: Int, block: Span, distance: Int) -> Int? {
+  if not (0 <= block.start <= block.end <= @taken(row).size) { return none }
+  var moved = 0
+  while moved != distance and block.start < block.end {
+    first = @taken(row)[block.start]
+    last = @taken(row)[block.end - 1]
+    (ahead, behind) = if distance > 0 { (last + 1, first) } else { (first - 1, last) }
+    if @rows[row].get(ahead) != blank { break }
+    @rows[row].remove(ahead)
+    @rows[row].insert(behind, blank)
+    moved += distance.sign()
+  }
+
+  moved
+}

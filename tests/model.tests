@@ -1,0 +1,113 @@
+// Runs generated edits on both an Alignment and a Grid, and compares all that can be read of them.
+
+import alignment { Alignment, Span }
+import ./grid { Grid, blank }
+
+// In a row's shape, true is an item and false is a gap.
+type Shape = List<Bool> where it.size <= 12
+type RowIndex = Int where 0 <= it < 3
+
+// These reach a little outside what's allowed, so that refusals are compared too.
+type Index = Int where -1 <= it <= 10
+type Count = Int where -1 <= it <= 4
+type Distance = Int where -5 <= it <= 5
+
+type Step =
+  | open_gap(RowIndex, Index, Count)
+  | close_gap(RowIndex, Index, Count)
+  | slide(RowIndex, Index, Count, Distance)
+
+type Steps = List<Step> where it.size <= 30
+
+test "edits agree with a plain grid" (shapes: [Shape; 3], steps: Steps) {
+  var model = grid_of(shapes)
+  var rows = alignment_of(model)
+  expect_same(rows, model)
+  for step in steps {
+    take_step(edit rows, edit model, step)
+    expect_same(rows, model)
+  }
+
+  expect_same_carries(rows, model)
+}
+
+fn take_step(edit rows: Alignment<Int>, edit model: Grid, step: Step) {
+  match step {
+    :open_gap(row, column, count) => if model.open_gap(row, column, count) {
+      rows.open_gap("{row}", column, count)
+    } else {
+      expect rows.open_gap("{row}", column, count) fails _
+    }
+    :close_gap(row, column, count) => if model.close_gap(row, column, count) {
+      rows.close_gap("{row}", column, count)
+    } else {
+      expect rows.close_gap("{row}", column, count) fails _
+    }
+    :slide(row, start, size, distance) => {
+      block = Span(start, start + size)
+      if model.slide(row, block, distance) is some(moved) {
+        expect rows.slide("{row}", block, distance) == moved
+      } else {
+        expect rows.slide("{row}", block, distance) fails :bad_span(_)
+      }
+    }
+  }
+}
+
+// No two items are equal, so one that's swapped for another is noticed.
+fn grid_of(shapes: [Shape]) -> Grid {
+  var model = Grid { rows: [], width: 0 }
+  for row, shape in shapes {
+    model.rows.push(List.filled_by(shape.size, at => if shape[at] {
+      row * 100 + at
+    } else {
+      blank
+    }))
+  }
+
+  model.fill_out()
+  model
+}
+
+// Each row is named for its index.
+fn alignment_of(model: Grid) -> Alignment<Int> {
+  var rows = Alignment<Int>.new()
+  for row, cells in model.rows { rows.add_padded("{row}", cells, blank) }
+  rows
+}
+
+fn expect_same(rows: Alignment<Int>, model: Grid) {
+  expect rows.width == model.width
+  expect rows.names().map(name => rows.padded(name, rows.all_columns(), blank)) == model.rows
+  for column in 0..model.width {
+    expect rows.column(column).map(cell => cell else blank) == model.rows.map(row => row[column])
+  }
+
+  // The runs are as long as they can be, and rebuild the same rows.
+  var rebuilt = Alignment<Int>.new()
+  for row, name in rows.names() {
+    gaps = rows.gaps(name)
+    expect gaps.size
+      == model.rows[row].chunks_by(cell => cell == blank).count(run => run[0] == blank)
+    rebuilt.add_row(name, rows.items(name), gaps)
+    expect rebuilt.padded(name, rebuilt.all_columns(), blank) == model.rows[row]
+  }
+}
+
+fn expect_same_carries(rows: Alignment<Int>, model: Grid) {
+  for source in 0..model.rows.size {
+    taken = model.taken(source)
+    target = (source + 1) % model.rows.size
+    for position, column in taken {
+      expect rows.carry("{source}", position, "{target}") == model.locate(target, column)
+    }
+
+    for end in 0..=taken.size {
+      for start in 0..=end {
+        span = Span(start, end)
+        expect rows.carry_span("{source}", span, "{target}")
+          == model.carry_span(source, span, target)
+      }
+    }
+  }
+}
