@@ -9,7 +9,7 @@ must only panic explicitly
 
 import ./layout { Layout }
 
-part editing
+part editing, columns
 
 // The most columns that an alignment can have, which is also the size of the largest List.
 pub const max_width = layout.max_width

@@ -84,6 +84,34 @@ pub fn Layout.push(edit self, column: Size, count: Size) {
   @size += count
 }
 
+// Adds the items that are at start..end in another layout, each `distance` from its column there.
+pub fn Layout.append(edit self, source: Layout, start: Size, end: Size, distance: Int) {
+  proved require start <= end <= source.size
+  proved require if start < end {
+    @fits(source.column(start) + distance) and source.column(end - 1) + distance < max_width
+  }
+
+  claim @size == old @size + end - start
+  claim every position in 0..@size {
+    @column(position)
+      == if position < old @size {
+        (old self).column(position)
+      } else {
+        source.column(start + position - old @size) + distance
+      }
+  }
+
+  if start == end { return }
+  renumbering = @size - start
+  @push(source.column_of(start) + distance, end - start)
+  for run in source.runs[runs_up_to(source.runs, start)..runs_up_to(source.runs, end - 1)] {
+    @runs.push(Run {
+      position: run.position + renumbering,
+      total: run.total + distance - renumbering,
+    })
+  }
+}
+
 // Moves the items from a position on, by making the gap before them longer or shorter.
 pub fn Layout.shift_from(edit self, first: Size, distance: Int) {
   proved require first <= @size

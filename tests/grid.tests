@@ -52,6 +52,14 @@ pub fn Grid.close_gap(edit self, row: Int, column: Int, count: Int) -> Bool {
   true
 }
 
+pub fn Grid.cut(edit self, columns: Span) -> Grid? {
+  if not (0 <= columns.start <= columns.end <= @width) { return none }
+  piece = @rows.map(row => copy row[columns.start..columns.end])
+  for edit row in @rows { row.remove_range(columns.start, columns.end) }
+  @width -= columns.end - columns.start
+  Grid { rows: piece, width: columns.end - columns.start }
+}
+
 // Moves the block one column at a time, for as long as the cell ahead of it is blank.
 pub fn Grid.slide(edit self, row: Int, block: Span, distance: Int) -> Int? {
   if not (0 <= block.start <= block.end <= @taken(row).size) { return none }

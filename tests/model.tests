@@ -16,6 +16,7 @@ type Step =
   | open_gap(RowIndex, Index, Count)
   | close_gap(RowIndex, Index, Count)
   | slide(RowIndex, Index, Count, Distance)
+  | cut(Index, Count)
 
 type Steps = List<Step> where it.size <= 30
 
@@ -49,6 +50,14 @@ fn take_step(edit rows: Alignment<Int>, edit model: Grid, step: Step) {
         expect rows.slide("{row}", block, distance) == moved
       } else {
         expect rows.slide("{row}", block, distance) fails :bad_span(_)
+      }
+    }
+    :cut(start, size) => {
+      columns = Span(start, start + size)
+      if model.cut(columns) is some(piece) {
+        expect_same(rows.cut(columns), piece)
+      } else {
+        expect rows.cut(columns) fails :bad_span(_)
       }
     }
   }

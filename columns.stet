@@ -1,0 +1,98 @@
+// The calls that work on whole columns, and so on every row at once.
+
+part of alignment
+
+// Returns a copy of some columns, as an alignment with the same rows. Its columns and positions
+// start again at 0, and `positions_in` says which items it has.
+pub fn Alignment.slice<T: Owned + Copy>(self, columns: Span) -> Alignment<T> fails Problem {
+  claim succeeds == columns.is_within(@width)
+  claim if succeeds { result.is_part_of(self, columns) }
+
+  columns.check_within(@width)
+  var rows = Map<Text, Row<T>>()
+  for name, row in @rows { rows[name] = row.slice(columns) }
+  Alignment { width: columns.end - columns.start, rows }
+}
+
+// Removes some columns with the items in them, and returns them as `slice` would. The columns after
+// them move left, and the positions of their items go down.
+pub fn Alignment.cut<T: Owned + Copy>(edit self, columns: Span) -> ignorable Alignment<T>
+    fails Problem {
+  claim succeeds == columns.is_within(old @width)
+  claim if fails { identical(self, old self) }
+  claim if succeeds {
+    result.is_part_of(old self, columns) and @is_rest_of(old self, columns)
+  }
+
+  piece = @slice(columns)
+  for _, edit row in @rows { row.remove_columns(columns) }
+  @width -= piece.width
+  piece
+}
+
+fn Row.slice<T: Owned + Copy>(self, columns: Span) -> Row<T> {
+  require columns.is_within(max_width)
+  proved require @layout.size == @items.size
+  claim result.is_part_of(self, columns)
+  claim result.layout.size == result.items.size and result.layout.fits(columns.end - columns.start)
+
+  inside = @positions_in(columns)
+  var placed = Layout.solid(0)
+  placed.append(@layout, inside.start, inside.end, -columns.start)
+  Row { items: copy @items[inside.start..inside.end], layout: placed }
+}
+
+fn Row.remove_columns(edit self, columns: Span) {
+  require columns.is_within(max_width)
+  proved require @layout.size == @items.size
+  claim @is_rest_of(old self, columns) and @layout.size == @items.size
+  claim @layout.fits(max((old @layout).end(), columns.end) - (columns.end - columns.start))
+
+  inside = @positions_in(columns)
+  var placed = Layout.solid(0)
+  placed.append(@layout, 0, inside.start, 0)
+  placed.append(@layout, inside.end, @layout.size, columns.start - columns.end)
+  @items.remove_range(inside.start, inside.end)
+  @layout = placed
+}
+
+// This has just the given columns of the whole.
+pub spec fn Alignment.is_part_of(self, whole: Alignment<T>, columns: Span) -> Bool {
+  @width == columns.end - columns.start and every name: Text {
+    @has(name) == whole.has(name)
+      and if @has(name) { @rows[name].is_part_of(whole.rows[name], columns) }
+  }
+}
+
+// This has all of the whole's columns except the given ones.
+pub spec fn Alignment.is_rest_of(self, whole: Alignment<T>, columns: Span) -> Bool {
+  @width == whole.width - (columns.end - columns.start) and every name: Text {
+    @has(name) == whole.has(name)
+      and if @has(name) { @rows[name].is_rest_of(whole.rows[name], columns) }
+  }
+}
+
+spec fn Row.is_part_of(self, whole: Row<T>, columns: Span) -> Bool {
+  if not columns.is_within(max_width) { return false }
+  Span { start, end } = whole.positions_in(columns)
+  start <= end <= whole.items.size
+    and identical(@items, whole.items[start..end])
+    and every position in 0..@items.size {
+      @layout.column(position) == whole.layout.column(start + position) - columns.start
+    }
+}
+
+spec fn Row.is_rest_of(self, whole: Row<T>, columns: Span) -> Bool {
+  if not columns.is_within(max_width) { return false }
+  Span { start, end } = whole.positions_in(columns)
+  start <= end <= whole.items.size
+    and identical(@items, whole.items[..start] + whole.items[end..])
+    and every position in 0..@items.size {
+      @layout.column(position)
+        == if position < start {
+          whole.layout.column(position)
+        } else {
+          whole.layout.column(position + end - start) - (columns.end - columns.start)
+        }
+    }
+}
