@@ -60,6 +60,17 @@ pub fn Layout.gap_before(self, position: Size, width: Size) -> Size {
   @column_of(position) - if position == 0 { 0 } else { @column_of(position - 1) + 1 }
 }
 
+// Counts the items from a position up to the next gap.
+pub fn Layout.block_size(self, first: Size) -> Size {
+  require first < @size
+  claim 1 <= result <= @size - first
+  claim every position in first..first + result {
+    @column(position) == @column(first) + position - first
+  }
+
+  (@runs.get(runs_up_to(@runs, first))?.position else @size) - first
+}
+
 // Calls `visit` with the start and end columns of each run of gaps, from left to right.
 pub fn Layout.each_gap(self, visit: fn(Int, Int)) {
   for index, run in @runs {
