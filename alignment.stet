@@ -8,8 +8,9 @@ pub module
 must only panic explicitly
 
 import ./layout { Layout }
+import ./merging { Merged, merge }
 
-part editing, columns
+part editing, columns, joining
 
 // The most columns that an alignment can have, which is also the size of the largest List.
 pub const max_width = layout.max_width
@@ -31,6 +32,7 @@ pub type Problem =
   | bad_span(Span)
   | negative_count(Int)
   | not_a_gap(Int)
+  | rows_differ(Int)
   | too_wide
 
 Problem is Shown {
@@ -43,6 +45,7 @@ Problem is Shown {
       :bad_span(span) => "the span {span.start}..{span.end} runs backward or is out of range"
       :negative_count(count) => "a count can't be negative, but it's {count}"
       :not_a_gap(column) => "the row has an item in column {column}"
+      :rows_differ(position) => "the two copies of the common row differ at position {position}"
       :too_wide => "an alignment can't have more than {max_width} columns"
     }
   }

@@ -123,6 +123,28 @@ pub fn Layout.append(edit self, source: Layout, start: Size, end: Size, distance
   }
 }
 
+// Returns this layout with each column moved to where `map` puts that position.
+pub fn Layout.spread(self, map: Layout) -> Layout {
+  proved require @fits(map.size)
+  claim result.size == @size and result.fits(map.gap_start(map.size))
+  claim every position in 0..@size { result.column(position) == map.column(@column(position)) }
+
+  var moved = Layout.solid(0)
+  while moved.size < @size {
+    invariant moved.size <= @size
+    invariant every position in 0..moved.size {
+      moved.column(position) == map.column(@column(position))
+    }
+
+    decreases @size - moved.size
+
+    column = @column_of(moved.size)
+    moved.push(map.column_of(column), min(@block_size(moved.size), map.block_size(column)))
+  }
+
+  moved
+}
+
 // Moves the items from a position on, by making the gap before them longer or shorter.
 pub fn Layout.shift_from(edit self, first: Size, distance: Int) {
   proved require first <= @size

@@ -76,3 +76,22 @@ pub fn Grid.slide(edit self, row: Int, block: Span, distance: Int) -> Int? {
 
   moved
 }
+
+// Joins two grids whose first rows have the same items, by taking a column at a time.
+pub fn Grid.join(self, other: Grid) -> Grid {
+  var joined = Grid { rows: List.filled(@rows.size + other.rows.size - 1, List<Int>()), width: 0 }
+  var left = 0, right = 0
+  while left < @width or right < other.width {
+    only_left = @rows[0].get(left) == blank
+    only_right = not only_left and other.rows[0].get(right) == blank
+    cells = @rows.map(row => if only_right { blank } else { row[left] })
+      + other.rows[1..].map(row => if only_left { blank } else { row[right] })
+
+    for row, cell in cells { joined.rows[row].push(cell) }
+    joined.width += 1
+    if not only_right { left += 1 }
+    if not only_left { right += 1 }
+  }
+
+  joined
+}

@@ -32,6 +32,23 @@ test "edits agree with a plain grid" (shapes: [Shape; 3], steps: Steps) {
   expect_same_carries(rows, model)
 }
 
+test "a join agrees with a plain grid" (left: [Shape; 3], right: [Shape; 3]) {
+  first = grid_of(left)
+  var second = grid_of(right)
+
+  // The common row gets the items that it has on the left, with the gaps of its shape on the right.
+  var items = first.rows[0].filter(cell => cell != blank).reversed()
+  second.rows[0] = right[0].map(is_item => if is_item { items.pop() else blank } else { blank })
+  second.rows[0].extend(items.reversed())
+  second.fill_out()
+
+  var other = Alignment<Int>.new()
+  for row, name in ["0", "3", "4"] { other.add_padded(name, second.rows[row], blank) }
+  joined = alignment_of(first).join(other, "0")
+  expect_same(joined, first.join(second))
+  expect_same_carries(joined, first.join(second))
+}
+
 fn take_step(edit rows: Alignment<Int>, edit model: Grid, step: Step) {
   match step {
     :open_gap(row, column, count) => if model.open_gap(row, column, count) {

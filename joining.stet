@@ -1,0 +1,151 @@
+part of alignment
+
+// Joins two alignments that both have the row `common`, with the same items in it. The result has
+// this one's rows and then the other's, and each side's rows stay lined up as they were.
+//
+// The two columns that hold an item of the common row become one. Nothing says that the columns
+// where it has gaps correspond, so those stay apart, with this alignment's on the left.
+pub fn Alignment.join<T: Owned + Copy + Equal>(
+  self,
+  other: Alignment<T>,
+  common: Str,
+) -> Alignment<T> fails Problem {
+  spec width = @width + other.width - @size_of(common)
+
+  claim succeeds
+    == (@has(common)
+      and other.has(common)
+      and @rows[common].items == other.rows[common].items
+      and width <= max_width
+      and every name: Text { name == common or not (@has(name) and other.has(name)) })
+  claim if succeeds {
+    result.width == width and every name: Text {
+      result.has(name) == (@has(name) or other.has(name))
+        and if result.has(name) {
+          identical(
+            result.rows[name].items,
+            if @has(name) { @rows[name].items } else { other.rows[name].items },
+          )
+        }
+    }
+  }
+
+  claim if succeeds { result.lines_up_as(self) and result.lines_up_as(other) }
+  claim if succeeds { result.meets_only_at(common, self, other) }
+
+  left = @row(common)
+  right = other.row(common)
+  if left.items != right.items {
+    fail Problem.rows_differ(left.items.common_prefix(right.items).size)
+  }
+
+  for name, _ in other.rows {
+    if name != common and @has(name) { fail Problem.duplicate_row(name) }
+  }
+
+  if @width + other.width - left.items.size > max_width { fail Problem.too_wide }
+  merged = merge(left.layout, @width, right.layout, other.width)
+  var joined = Alignment<T> { width: merged.width, rows: Map() }
+  joined.add_rows_of(self, merged.left)
+  joined.add_rows_of(other, merged.right)
+
+  // The common row came from the left, but it's also where the right's map would have put it.
+  prove joined.follows(self, merged.left) and joined.follows(other, merged.right)
+  proof keeps_lined_up(joined, self, merged.left)
+  proof keeps_lined_up(joined, other, merged.right)
+  proof adds_no_meetings(joined, common, self, other, merged)
+  joined
+}
+
+// Adds each of `side`'s rows that isn't here yet, with its columns moved to where `map` puts them.
+fn Alignment.add_rows_of<T: Owned + Copy>(edit self, side: Alignment<T>, map: Layout) {
+  proved require map.size == side.width, map.fits(@width)
+  claim @width == old @width
+  claim every name: Text {
+    if side.has(name) and not (old self).has(name) {
+      @has(name) and @rows[name].is_spread_of(side.rows[name], map)
+    } else {
+      identical(@rows.get(name), (old @rows).get(name))
+    }
+  }
+
+  for name, row in side.rows {
+    if not @rows.has(name) {
+      @rows[name] = Row { items: row.items, layout: row.layout.spread(map) }
+    }
+  }
+}
+
+// Of any two items in `side`, the same one is to the left here, or they share a column in both.
+pub spec fn Alignment.lines_up_as(self, side: Alignment<T>) -> Bool {
+  every a, row_a in side.rows {
+    every b, row_b in side.rows {
+      every p in 0..row_a.items.size {
+        every q in 0..row_b.items.size {
+          (@where_is(a, p) < @where_is(b, q)) == (side.where_is(a, p) < side.where_is(b, q))
+        }
+      }
+    }
+  }
+}
+
+// An item from each side share a column only if both faced the same item of the common row.
+pub spec fn Alignment.meets_only_at(
+  self,
+  common: Str,
+  left: Alignment<T>,
+  right: Alignment<T>,
+) -> Bool {
+  every a, row_a in left.rows {
+    every b, row_b in right.rows {
+      every p in 0..row_a.items.size {
+        every q in 0..row_b.items.size {
+          if @where_is(a, p) == @where_is(b, q) {
+            any shared_item in 0..left.size_of(common) {
+              left.where_is(common, shared_item) == left.where_is(a, p)
+                and right.where_is(common, shared_item) == right.where_is(b, q)
+            }
+          }
+        }
+      }
+    }
+  }
+}
+
+spec fn Row.is_spread_of(self, source: Row<T>, map: Layout) -> Bool {
+  identical(@items, source.items) and every position in 0..@items.size {
+    @layout.column(position) == map.column(source.layout.column(position))
+  }
+}
+
+// Each of `side`'s items is where `map` puts its column.
+spec fn Alignment.follows(self, side: Alignment<T>, map: Layout) -> Bool {
+  every name, row in side.rows {
+    every position in 0..row.items.size {
+      @where_is(name, position) == map.column(side.where_is(name, position))
+    }
+  }
+}
+
+proof fn keeps_lined_up<T: Owned>(joined: Alignment<T>, side: Alignment<T>, map: Layout) {
+  require joined.follows(side, map)
+  claim joined.lines_up_as(side)
+}
+
+proof fn adds_no_meetings<T: Owned>(
+  joined: Alignment<T>,
+  common: Str,
+  left: Alignment<T>,
+  right: Alignment<T>,
+  merged: Merged,
+) {
+  require left.has(common), right.has(common)
+  require merged.left.size == left.width, merged.right.size == right.width
+  require merged.joins_just(
+    left.rows[common].layout,
+    right.rows[common].layout,
+    left.size_of(common),
+  )
+  require joined.follows(left, merged.left), joined.follows(right, merged.right)
+  claim joined.meets_only_at(common, left, right)
+}
