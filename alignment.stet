@@ -138,6 +138,8 @@ pub fn Alignment.all_columns(self) -> Span { Span(0, @width) }
 // Returns a row's items, without its gaps.
 pub fn Alignment.items(self, name: Str) -> [T] fails Problem {
   from self
+  claim succeeds == @has(name)
+  claim if succeeds { identical(result, @rows[name].items) }
 
   @row(name).items
 }
@@ -174,6 +176,9 @@ pub fn Alignment.locate(self, name: Str, column: Int) -> Place fails Problem {
 
 // Returns what each row has in a column, in the order of `names`, with none for a gap.
 pub fn Alignment.column<T: Owned + Copy>(self, column: Int) -> List<T?> fails Problem {
+  claim succeeds == (0 <= column < @width)
+  claim if succeeds { result.size == @rows.size }
+
   @check_column(column)
   @rows.map((_, row) => {
     if row.locate(column) is :item(position) { some(row.items[position]) } else { none }
@@ -232,11 +237,23 @@ pub fn Alignment.positions_in(self, name: Str, columns: Span) -> Span fails Prob
 // Returns what a row has in some columns, with `blank` for each gap.
 pub fn Alignment.padded<T: Owned + Copy>(self, name: Str, columns: Span, blank: T) -> List<T>
     fails Problem {
+  claim succeeds == (@has(name) and columns.is_within(@width))
+  claim if succeeds {
+    result.size == columns.end - columns.start and every position, item in @rows[name].items {
+      column = @where_is(name, position)
+      if columns.has(column) { identical(result[column - columns.start], item) }
+    }
+  }
+
   row = @row(name)
   columns.check_within(@width)
   positions = row.positions_in(columns)
   var cells = List.filled(columns.end - columns.start, blank)
   for position in positions.start..positions.end {
+    invariant every done in positions.start..position {
+      identical(cells[row.layout.column(done) - columns.start], row.items[done])
+    }
+
     cells[row.layout.column_of(position) - columns.start] = row.items[position]
   }
 

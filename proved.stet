@@ -1,0 +1,68 @@
+// Laws about several calls, which say what must never happen to a user. This file is only here for
+// its proofs, and the package's users can't import it.
+
+import ./alignment { Alignment, Span }
+
+pub type GapEdit = open(Text, Int, Int) | close(Text, Int, Int) | slide(Text, Span, Int)
+
+// No series of gap edits changes a row's items, whichever of them are refused.
+pub fn edit_gaps(edit rows: Alignment<Int>, edits: [GapEdit]) {
+  claim rows.has_items_of(old rows)
+
+  for step in edits {
+    invariant rows.has_items_of(old rows)
+
+    match step {
+      :open(name, column, count) => rows.open_gap(name, column, count) catch _ {}
+      :close(name, column, count) => rows.close_gap(name, column, count) catch _ {}
+      :slide(name, block, distance) => _ = rows.slide(name, block, distance) catch _ { continue }
+    }
+  }
+}
+
+// No item overtakes another, lands on it, or falls off the edge.
+pub proof fn items_stay_in_order(rows: Alignment<Int>, name: Str, first: Int, second: Int) {
+  require rows.has(name), 0 <= first < second < rows.size_of(name)
+  claim 0 <= rows.column_of(name, first) < rows.column_of(name, second) < rows.width
+}
+
+// A position that's carried to an item comes back to where it started.
+pub proof fn carries_back(rows: Alignment<Int>, source: Str, position: Int, target: Str) {
+  require rows.has(source), rows.has(target), 0 <= position < rows.size_of(source)
+  claim if rows.carry(source, position, target) is :item(faced) {
+    rows.carry(target, faced, source) is :item(back) and back == position
+  }
+}
+
+// A gap that was just opened can always be closed, and that puts the row's items back.
+pub fn open_then_close(edit rows: Alignment<Int>, name: Str, column: Int, count: Int) {
+  claim succeeds
+  claim every position in 0..rows.size_of(name) {
+    rows.where_is(name, position) == (old rows).where_is(name, position)
+  }
+
+  rows.open_gap(name, column, count) catch _ { return }
+  rows.close_gap(name, column, count)
+}
+
+// Sliding a block back by the distance that it moved puts the row's items back.
+pub fn slide_there_and_back(edit rows: Alignment<Int>, name: Str, block: Span, distance: Int) {
+  claim succeeds
+  claim every position in 0..rows.size_of(name) {
+    rows.where_is(name, position) == (old rows).where_is(name, position)
+  }
+
+  moved = rows.slide(name, block, distance) catch _ { return }
+  rows.slide(name, block, -moved)
+}
+
+// A cut neither loses an item nor repeats one.
+pub fn cut_columns(edit rows: Alignment<Int>, columns: Span) -> Alignment<Int> {
+  claim if succeeds {
+    every name: Text {
+      rows.size_of(name) + result.size_of(name) == (old rows).size_of(name)
+    }
+  }
+
+  rows.cut(columns)
+}
