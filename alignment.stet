@@ -248,15 +248,30 @@ pub fn Alignment.padded<T: Owned + Copy>(self, name: Str, columns: Span, blank: 
   row = @row(name)
   columns.check_within(@width)
   positions = row.positions_in(columns)
-  var cells = List.filled(columns.end - columns.start, blank)
-  for position in positions.start..positions.end {
+  var cells = List<T>(), position = positions.start
+  cells.reserve_exact(columns.end - columns.start)
+  while position < positions.end {
+    invariant positions.start <= position <= positions.end
+    invariant cells.size
+      == if position == positions.start {
+        0
+      } else {
+        row.layout.gap_start(position) - columns.start
+      }
+
     invariant every done in positions.start..position {
       identical(cells[row.layout.column(done) - columns.start], row.items[done])
     }
 
-    cells[row.layout.column_of(position) - columns.start] = row.items[position]
+    decreases positions.end - position
+
+    count = min(row.layout.block_size(position), positions.end - position)
+    cells.grow_to(row.layout.column_of(position) - columns.start, blank)
+    cells.extend(row.items[position..position + count])
+    position += count
   }
 
+  cells.grow_to(columns.end - columns.start, blank)
   cells
 }
 
