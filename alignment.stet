@@ -53,12 +53,18 @@ Problem is Shown {
 
 type Row<T: Owned> { items: List<T>, layout: Layout }
 
+Row is Equal
+
 // The width is only stored here, and a row is blank from its last item to that edge. So all rows
 // have the same number of columns, as long as their items are inside it.
 pub type Alignment<T: Owned> { pub readonly width: Size, rows: Map<Text, Row<T>> }
   claim every _, row in @rows {
     row.layout.size == row.items.size and row.layout.fits(@width)
   }
+
+// Equal alignments have the same width, and the same items in the same columns under each name. The
+// order of their rows doesn't matter.
+Alignment is Equal
 
 // Returns an alignment with no rows and no columns.
 pub fn Alignment.new() -> Alignment<T> { Alignment { width: 0, rows: Map() } }

@@ -102,3 +102,17 @@ test "a row can reach the last column, and no further" {
   rows.add_row("a", "GA".bytes, [Span(1, max_width - 1)])
   expect rows.width == max_width and rows.column(max_width - 1) == [some('A')]
 }
+
+test "alignments are equal if they look the same, however they came to" {
+  var rows = aligned("a=GAT- b=G--T")
+  rows.open_gap("a", 1)
+  expect rows != aligned("a=GAT- b=G--T")
+  rows.close_gap("a", 1)
+  expect rows == aligned("b=G--T a=GAT-") and rows != aligned("a=GAT-- b=G--T-")
+}
+
+test "a problem says what was wrong" {
+  expect "{Problem.no_such_row("b")}" == "there's no row named b"
+  expect "{Problem.bad_span(Span(3, 1))}" == "the span 3..1 runs backward or is out of range"
+  expect "{Problem.not_a_gap(2)}" == "the row has an item in column 2"
+}

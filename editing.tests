@@ -38,6 +38,7 @@ test "a gap outside the alignment is refused" {
   expect rows.open_gap("a", 5) fails :no_such_column(5)
   expect rows.open_gap("a", 1, -1) fails :negative_count(-1)
   expect rows.open_gap("a", 1, each(max_width - 2, Int.max_value())) fails :too_wide
+  expect rows.close_gap("b", 1) fails :no_such_row("b")
   expect rows.close_gap("a", -1) fails :no_such_column(-1)
   expect rows.close_gap("a", 3, each(2, Int.max_value())) fails :no_such_column(4)
   expect picture(rows) == "a=G-A-"
@@ -69,6 +70,7 @@ test "a slide stops at the alignment's edge" {
 test "an empty block goes nowhere, and one outside the row is refused" {
   var rows = aligned("a=G--A")
   expect rows.slide("a", Span(1, 1), 1) == 0
+  expect rows.slide("b", Span(0, 1), 1) fails :no_such_row("b")
   expect rows.slide("a", Span(1, 3), -1) fails :bad_span(Span(1, 3))
   expect picture(rows) == "a=G--A"
 }

@@ -17,6 +17,9 @@ pub type Layout { pub readonly size: Size, runs: List<Run> }
     run.position < @size and run.total > 0 and @size + run.total <= max_width
   }
 
+Run is Equal
+Layout is Equal
+
 // Returns a layout of `size` items with no gaps between them.
 pub fn Layout.solid(size: Size) -> Layout {
   claim result.size == size

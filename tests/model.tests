@@ -118,6 +118,8 @@ fn expect_same(rows: Alignment<Int>, model: Grid) {
     rebuilt.add_row(name, rows.items(name), gaps)
     expect rebuilt.padded(name, rebuilt.all_columns(), blank) == model.rows[row]
   }
+
+  expect rebuilt == rows
 }
 
 fn expect_same_carries(rows: Alignment<Int>, model: Grid) {
