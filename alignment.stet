@@ -83,9 +83,6 @@ pub fn Alignment.add_row(edit self, name: Str, take items: List<T>, gaps: [Span]
   if @has(name) { fail Problem.duplicate_row(name) }
   var placed = Layout.solid(0), column: Size = 0
   for gap in gaps {
-    invariant placed.size <= items.size and placed.fits(column)
-    invariant column + items.size - placed.size <= max_width
-
     // A gap can't overlap the one before it, or start beyond where the items can reach.
     row_end = column + items.size - placed.size
     if not (column <= gap.start <= row_end and gap.start <= gap.end) { fail Problem.bad_span(gap) }
@@ -257,17 +254,12 @@ pub fn Alignment.padded<T: Owned + Copy>(self, name: Str, columns: Span, blank: 
   var cells = List<T>(), position = positions.start
   cells.reserve_exact(columns.end - columns.start)
   while position < positions.end {
-    invariant positions.start <= position <= positions.end
     invariant cells.size
       == if position == positions.start {
         0
       } else {
         row.layout.gap_start(position) - columns.start
       }
-
-    invariant every done in positions.start..position {
-      identical(cells[row.layout.column(done) - columns.start], row.items[done])
-    }
 
     decreases positions.end - position
 

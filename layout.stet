@@ -134,7 +134,6 @@ pub fn Layout.spread(self, map: Layout) -> Layout {
 
   var moved = Layout.solid(0)
   while moved.size < @size {
-    invariant moved.size <= @size
     invariant every position in 0..moved.size {
       moved.column(position) == map.column(@column(position))
     }

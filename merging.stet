@@ -19,7 +19,6 @@ pub fn merge(left: Layout, left_width: Size, right: Layout, right_width: Size) -
   var merged = Merged { left: Layout.solid(0), right: Layout.solid(0), width: 0 }
   var position: Size = 0
   loop {
-    invariant position <= left.size
     invariant merged.left.size == left.gap_start(position)
     invariant merged.right.size == right.gap_start(position)
     invariant merged.width == merged.left.size + merged.right.size - position

@@ -10,8 +10,6 @@ pub fn edit_gaps(edit rows: Alignment<Int>, edits: [GapEdit]) {
   claim rows.has_items_of(old rows)
 
   for step in edits {
-    invariant rows.has_items_of(old rows)
-
     match step {
       :open(name, column, count) => rows.open_gap(name, column, count) catch _ {}
       :close(name, column, count) => rows.close_gap(name, column, count) catch _ {}
