@@ -21,3 +21,11 @@
 6. A join keeps all that each alignment had lined up, and lines up nothing new except through an
    item of the common row.
 7. An edit that's refused changes nothing.
+
+## Other rules
+- An empty span carries to an empty span, at the left edge of the item that has its position, or at
+  the alignment's end if no item does.
+- Sliding an empty block moves nothing and returns 0, and a count of 0 opens or closes nothing.
+- A gap can be opened at any column or just after the last, and the alignment grows to hold it.
+- Columns that are blank in every row stay until they're cut, and a join keeps them too.
+- A join's rows are the first alignment's and then the other's, each in their own order.
