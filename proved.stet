@@ -64,3 +64,12 @@ pub fn cut_columns(edit rows: Alignment<Int>, columns: Span) -> Alignment<Int> {
 
   rows.cut(columns)
 }
+
+// However long or short a new row is, every row then reads back with the same number of cells.
+pub fn add_then_read(edit rows: Alignment<Int>, name: Str, cells: [Int], other: Str) -> List<Int> {
+  claim succeeds == (not (old rows).has(name) and (other == name or (old rows).has(other)))
+  claim if succeeds { result.size == max((old rows).width, cells.size) }
+
+  rows.add_padded(name, cells, 0)
+  rows.padded(other, rows.all_columns(), 0)
+}
