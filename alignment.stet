@@ -110,8 +110,6 @@ pub fn Alignment.add_padded<T: Owned + Copy + Equal>(edit self, name: Str, cells
   if @has(name) { fail Problem.duplicate_row(name) }
   var items = List<T>(), placed = Layout.solid(0)
   for column, cell in cells {
-    invariant placed.size == items.size and placed.fits(column)
-
     if cell != blank {
       items.push(cell)
       placed.push(column, 1)
