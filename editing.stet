@@ -79,6 +79,8 @@ pub fn Alignment.slide(edit self, name: Str, block: Span, distance: Int) -> igno
       and (result <= distance or @gap_before(name, block.start) == 0)
   }
 
+  claim if succeeds and block.start == block.end { result == 0 and identical(self, before) }
+
   edit row = @rows.get(name) else fail Problem.no_such_row(name)
   block.check_within(row.items.size)
   if block.start == block.end { return 0 }

@@ -69,7 +69,9 @@ test "a slide stops at the alignment's edge" {
 
 test "an empty block goes nowhere, and one outside the row is refused" {
   var rows = aligned("a=G--A")
-  expect rows.slide("a", Span(1, 1), 1) == 0
+  position = each(0..=2)
+  distance = each(Int.min_value(), -6, -1, 0, 1, 6, Int.max_value())
+  expect rows.slide("a", Span(position, position), distance) == 0
   expect rows.slide("b", Span(0, 1), 1) fails :no_such_row("b")
   expect rows.slide("a", Span(1, 3), -1) fails :bad_span(Span(1, 3))
   expect picture(rows) == "a=G--A"
