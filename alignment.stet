@@ -10,7 +10,7 @@ must only panic explicitly
 import ./layout { Layout }
 import ./merging { Merged, merge }
 
-part editing, columns, joining
+part editing, columns, joining, proofs/lemmas
 
 // The most columns that an alignment can have, which is also the size of the largest List.
 pub const max_width = layout.max_width
@@ -122,10 +122,19 @@ pub fn Alignment.add_padded<T: Owned + Copy + Equal>(edit self, name: Str, cells
 
 // Removes a row and returns its items. The other rows and the width stay as they are.
 pub fn Alignment.remove_row(edit self, name: Str) -> List<T> fails Problem {
-  index = @rows.position(name) else fail Problem.no_such_row(name)
-  var entries = replace(edit @rows, Map()).into_list()
-  (_, removed) = entries.remove(index)
-  @rows = Map.of_pairs(entries)
+  spec before = old self
+
+  claim succeeds == before.has(name)
+  claim if fails { identical(self, before) }
+  claim @width == before.width and not @has(name) and @differs_only_in(name, before)
+  claim if succeeds { identical(result, before.rows[name].items) }
+  claim @names() == before.names().filter(other => other != name)
+
+  edit row = @rows.get(name) else fail Problem.no_such_row(name)
+  removed = replace(edit row, Row { items: [], layout: Layout.solid(0) })
+  prove @rows.keys() == before.rows.keys()
+  proof filters_by_key(@rows.entry_list(), name)
+  @rows.retain((other, _) => other != name)
   removed.items
 }
 

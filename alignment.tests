@@ -26,6 +26,16 @@ test "removing a row leaves the others in their order and their columns" {
   expect rows.remove_row("a") fails :no_such_row("a")
 }
 
+test "the width stays when the longest row goes, and when the last one does" {
+  var rows = aligned("a=GATT b=G")
+  _ = rows.remove_row("a")
+  expect picture(rows) == "b=G---"
+  _ = rows.remove_row("b")
+  expect rows.width == 4 and rows.names() == [] and rows.column(3) == []
+  rows.add_row("a", "GA".bytes)
+  expect picture(rows) == "a=GA--"
+}
+
 test "a name can't be used twice" {
   var rows = aligned("a=GA")
   expect rows.add_padded("a", "TTT", '-') fails :duplicate_row("a")
