@@ -187,7 +187,11 @@ pub fn Alignment.locate(self, name: Str, column: Int) -> Place fails Problem {
 // Returns what each row has in a column, in the order of `names`, with none for a gap.
 pub fn Alignment.column<T: Owned + Copy>(self, column: Int) -> List<T?> fails Problem {
   claim succeeds == (0 <= column < @width)
-  claim if succeeds { result.size == @rows.size }
+  claim if succeeds {
+    result.size == @names().size and every index, name in @names() {
+      if result[index] is some(item) { @holds(name, column, item) } else { @is_gap(name, column) }
+    }
+  }
 
   @check_column(column)
   @rows.map((_, row) => {
@@ -317,6 +321,18 @@ pub spec fn Alignment.size_of(self, name: Str) -> Int { @rows.get(name)?.items.s
 // The column of a row's item.
 pub spec fn Alignment.where_is(self, name: Str, position: Int) -> Int {
   if @rows.get(name) is some(row) { row.layout.column(position) } else { 0 }
+}
+
+// The row has this item in the column.
+pub spec fn Alignment.holds(self, name: Str, column: Int, item: T) -> Bool {
+  any position in 0..@size_of(name) {
+    @where_is(name, position) == column and identical(@rows[name].items[position], item)
+  }
+}
+
+// The row has no item in the column.
+pub spec fn Alignment.is_gap(self, name: Str, column: Int) -> Bool {
+  every position in 0..@size_of(name) { @where_is(name, position) != column }
 }
 
 // The number of gaps just before a row's item, or at the row's end if the position is its size.
