@@ -107,9 +107,27 @@ pub fn Alignment.add_padded<T: Owned + Copy + Equal>(edit self, name: Str, cells
     @width == max(old @width, cells.size) and @differs_only_in(name, old self)
   }
 
+  claim if succeeds {
+    identical(@rows[name].items, cells.filter(cell => cell != blank))
+  }
+
+  claim if succeeds {
+    every column in 0..@width {
+      if cells.get(column) is some(cell) and cell != blank {
+        @holds(name, column, cell)
+      } else {
+        @is_gap(name, column)
+      }
+    }
+  }
+
   if @has(name) { fail Problem.duplicate_row(name) }
   var items = List<T>(), placed = Layout.solid(0)
   for column, cell in cells {
+    invariant placed.size == items.size and placed.fits(column)
+    invariant every position, item in items { identical(cells[placed.column(position)], item) }
+    invariant every done in 0..column { placed.is_gap(done) == (cells[done] == blank) }
+
     if cell != blank {
       items.push(cell)
       placed.push(column, 1)
@@ -259,6 +277,12 @@ pub fn Alignment.padded<T: Owned + Copy>(self, name: Str, columns: Span, blank: 
     }
   }
 
+  claim if succeeds {
+    every offset, cell in result {
+      if @is_gap(name, columns.start + offset) { identical(cell, blank) }
+    }
+  }
+
   row = @row(name)
   columns.check_within(@width)
   positions = row.positions_in(columns)
@@ -272,10 +296,20 @@ pub fn Alignment.padded<T: Owned + Copy>(self, name: Str, columns: Span, blank: 
         row.layout.gap_start(position) - columns.start
       }
 
+    invariant every offset, cell in cells {
+      if row.layout.is_gap(columns.start + offset) { identical(cell, blank) }
+    }
+
     decreases positions.end - position
 
     count = min(row.layout.block_size(position), positions.end - position)
     cells.grow_to(row.layout.column_of(position) - columns.start, blank)
+    prove every offset in cells.size..cells.size + count {
+      not row.layout.is_gap(columns.start + offset)
+    } by {
+      prove row.layout.column(position + offset - cells.size) == columns.start + offset
+    }
+
     cells.extend(row.items[position..position + count])
     position += count
   }

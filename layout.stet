@@ -189,6 +189,11 @@ fn total_before(runs: [Run], index: Size) -> Size {
 // The column of the item at a position. All of the package's claims are in terms of this.
 pub spec fn Layout.column(self, position: Int) -> Int { position + gaps_before(@runs, position) }
 
+// No item is in the column.
+pub spec fn Layout.is_gap(self, column: Int) -> Bool {
+  every position in 0..@size { @column(position) != column }
+}
+
 // All the items are in the first `width` columns.
 pub spec fn Layout.fits(self, width: Int) -> Bool { @gap_start(@size) <= width }
 

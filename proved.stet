@@ -73,3 +73,15 @@ pub fn add_then_read(edit rows: Alignment<Int>, name: Str, cells: [Int], other: 
   rows.add_padded(name, cells, 0)
   rows.padded(other, rows.all_columns(), 0)
 }
+
+// A row reads back as the cells that it was added from, and then blanks up to the edge.
+pub fn read_back(edit rows: Alignment<Int>, name: Str, cells: [Int], blank: Int) -> List<Int> {
+  claim succeeds == not (old rows).has(name)
+  claim if succeeds {
+    result.size >= cells.size
+      and every column, cell in result { cell == (cells.get(column) else blank) }
+  }
+
+  rows.add_padded(name, cells, blank)
+  rows.padded(name, rows.all_columns(), blank)
+}
