@@ -74,15 +74,33 @@ pub fn Alignment.new() -> Alignment<T> { Alignment { width: 0, rows: Map() } }
 // shorter gets gaps at its end.
 pub fn Alignment.add_row(edit self, name: Str, take items: List<T>, gaps: [Span] = [])
     fails Problem {
+  spec length = (old items).size + total_size(gaps)
+
+  claim succeeds
+    == (not (old self).has(name) and can_go_among(gaps, (old items).size) and length <= max_width)
   claim if fails { identical(self, old self) }
   claim if gaps.is_empty() { fails == (old self).has(name) }
   claim if succeeds {
     identical(@rows[name].items, old items) and @differs_only_in(name, old self)
   }
 
+  claim if succeeds {
+    @width == max(old @width, length) and every column in 0..@width {
+      @is_gap(name, column) == (column >= length or covers(gaps, column))
+    }
+  }
+
   if @has(name) { fail Problem.duplicate_row(name) }
   var placed = Layout.solid(0), column: Size = 0
-  for gap in gaps {
+  for index, gap in gaps {
+    invariant placed.size <= items.size and placed.fits(column)
+    invariant column == if index == 0 { 0 } else { gaps[index - 1].end }
+    invariant column == placed.size + total_size(gaps[..index])
+    invariant column + items.size - placed.size <= max_width
+    invariant every done in 0..index { is_placeable(gaps, done, items.size) }
+    invariant every done in 0..index { gaps[done].end <= column }
+    invariant every done in 0..column { placed.is_gap(done) == covers(gaps[..index], done) }
+
     // A gap can't overlap the one before it, or start beyond where the items can reach.
     row_end = column + items.size - placed.size
     if not (column <= gap.start <= row_end and gap.start <= gap.end) { fail Problem.bad_span(gap) }
@@ -355,6 +373,27 @@ pub spec fn Alignment.size_of(self, name: Str) -> Int { @rows.get(name)?.items.s
 // The column of a row's item.
 pub spec fn Alignment.where_is(self, name: Str, position: Int) -> Int {
   if @rows.get(name) is some(row) { row.layout.column(position) } else { 0 }
+}
+
+// The number of columns in some spans that don't overlap.
+pub spec fn total_size(spans: [Span]) -> Int { spans.sum(span => span.end - span.start) }
+
+// One of the spans has the column.
+pub spec fn covers(spans: [Span], column: Int) -> Bool {
+  any span in spans { span.start <= column < span.end }
+}
+
+// These can be the gaps of a row of `size` items. They may be empty, and may touch.
+pub spec fn can_go_among(gaps: [Span], size: Int) -> Bool {
+  every index in 0..gaps.size { is_placeable(gaps, index, size) }
+}
+
+// A gap runs forward, follows the one before it, and leaves no more columns to its left than the
+// items can fill.
+spec fn is_placeable(gaps: [Span], index: Int, size: Int) -> Bool {
+  gap = gaps.get(index) else return false
+  (gaps.get(index - 1)?.end else 0) <= gap.start <= gap.end
+    and gap.start - total_size(gaps[..index]) <= size
 }
 
 // The row has this item in the column.

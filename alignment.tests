@@ -99,6 +99,13 @@ test "gaps that touch become one run, and an empty one is no run" {
   expect rows.gaps("a") == [Span(1, 4)]
 }
 
+test "an empty gap can be anywhere that the items reach" {
+  var rows = Alignment<u8>.new()
+  column = each(2..=4)
+  rows.add_row("a", "GAT".bytes, [Span(1, 1), Span(1, 2), Span(column, column)])
+  expect rows == aligned("a=G-AT")
+}
+
 test "gaps that are out of order, overlap or lie beyond the items are refused" {
   var rows = aligned("a=GA")
   second = each(Span(0, 1), Span(2, 4), Span(4, 3), Span(6, 7), Span(Int.min_value(), 4))

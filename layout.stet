@@ -94,6 +94,12 @@ pub fn Layout.push(edit self, column: Size, count: Size) {
       }
   }
 
+  claim every other in 0..max_width {
+    @is_gap(other) == ((old self).is_gap(other) and not (column <= other < column + count))
+  } by {
+    prove if column <= other < column + count { @column(old @size + other - column) == other }
+  }
+
   if count > 0 and column > @end() { @runs.push(Run { position: @size, total: column - @size }) }
   @size += count
 }

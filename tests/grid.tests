@@ -1,12 +1,24 @@
 // A plain version of the package, written from the spec. It stores every cell of every row, and
 // calls none of the package's code.
 
-import alignment { Place, Span }
+import alignment { Place, Problem, Span }
 
 pub const blank = -1
 
 // Each cell is an item or `blank`.
 pub data Grid { rows: List<List<Int>>, width: Int }
+
+// Writes out a row from its items and its runs of gaps.
+pub fn cells_of(items: [Int], gaps: [Span]) -> List<Int> fails Problem {
+  var cells = List<Int>(), waiting = items.reversed()
+  for gap in gaps {
+    if gap.start < cells.size or gap.end < gap.start { fail :bad_span(gap) }
+    while cells.size < gap.start { cells.push(waiting.pop() else fail :bad_span(gap)) }
+    cells.grow_to(gap.end, blank)
+  }
+
+  cells + waiting.reversed()
+}
 
 // Adds gaps at the ends of the rows, until all are as long as the longest.
 pub fn Grid.fill_out(edit self) {

@@ -1,7 +1,7 @@
 // Runs generated edits on both an Alignment and a Grid, and compares all that can be read of them.
 
 import alignment { Alignment, Span }
-import ./grid { Grid, blank }
+import ./grid { Grid, blank, cells_of }
 
 // In a row's shape, true is an item and false is a gap.
 type Shape = List<Bool> where it.size <= 12
@@ -47,6 +47,30 @@ test "a join agrees with a plain grid" (left: [Shape; 3], right: [Shape; 3]) {
   joined = alignment_of(first).join(other, "0")
   expect_same(joined, first.join(second))
   expect_same_carries(joined, first.join(second))
+}
+
+test "every short list of gaps is placed or refused as in a plain grid" {
+  items = List.filled_by(each(0..=3), position => position)
+  spans = List.filled_by(7, start => List.filled_by(7, end => Span(start - 1, end - 1))).join([])
+  for first in spans {
+    expect_same_row(items, [first])
+    for second in spans {
+      expect_same_row(items, [first, second])
+      if cells_of(items, [first, second]) fails _ { continue }
+      for third in spans { expect_same_row(items, [first, second, third]) }
+    }
+  }
+}
+
+fn expect_same_row(items: [Int], gaps: [Span]) {
+  var rows = Alignment<Int>.new()
+  cells = cells_of(items, gaps) catch problem {
+    expect rows.add_row("0", items, gaps) fails problem
+    return
+  }
+
+  rows.add_row("0", items, gaps)
+  expect_same(rows, Grid { rows: [cells], width: cells.size })
 }
 
 fn take_step(edit rows: Alignment<Int>, edit model: Grid, step: Step) {
