@@ -193,10 +193,33 @@ pub fn Alignment.items(self, name: Str) -> [T] fails Problem {
 // Returns the columns of each run of gaps in a row, from left to right. With `items`, that's all it
 // takes to save the row.
 pub fn Alignment.gaps(self, name: Str) -> List<Span> fails Problem {
+  claim succeeds == @has(name)
+  claim if succeeds {
+    every column in 0..@width { covers(result, column) == @is_gap(name, column) }
+  }
+
+  // Each run is whole, since none is empty and no two touch.
+  claim if succeeds {
+    every index, gap in result {
+      (result.get(index - 1)?.end else -1) < gap.start < gap.end <= @width
+    }
+  }
+
+  claim if succeeds {
+    can_go_among(result, @size_of(name)) and @size_of(name) + total_size(result) == @width
+  }
+
   row = @row(name)
   var gaps = List<Span>()
-  row.layout.each_gap((start, end) => gaps.push(Span(start, end)))
+  row.layout.each_gap((start, end) => {
+    invariant are_first_runs(gaps, row.layout)
+
+    gaps.push(Span(start, end))
+  })
+
+  prove gaps.size == row.layout.run_count()
   if row.layout.end() < @width { gaps.push(Span(row.layout.end(), @width)) }
+  proof lists_every_gap(gaps, row.layout, @width)
   gaps
 }
 

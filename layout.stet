@@ -3,6 +3,8 @@
 // Only the gaps are stored, as runs. The gaps after the last item aren't stored at all, since they
 // reach to the alignment's edge, wherever that is.
 
+part proofs/runs
+
 // The largest Size. Columns are numbered below it, so sums of a few of them can't overflow.
 pub const max_width = 1 << 56
 
@@ -207,6 +209,21 @@ pub spec fn Layout.fits(self, width: Int) -> Bool { @gap_start(@size) <= width }
 pub spec fn Layout.gap_start(self, position: Int) -> Int {
   if position == 0 { 0 } else { @column(position - 1) + 1 }
 }
+
+// The number of runs of gaps, leaving out any after the last item.
+pub spec fn Layout.run_count(self) -> Int { @runs.size }
+
+// The number of gaps in the runs before an index.
+pub spec fn Layout.run_total(self, index: Int) -> Int { @runs.get(index - 1)?.total else 0 }
+
+// The number of items to the left of a run.
+pub spec fn Layout.run_position(self, index: Int) -> Int { @runs.get(index)?.position else @size }
+
+// The first column of a run.
+pub spec fn Layout.run_start(self, index: Int) -> Int { @run_position(index) + @run_total(index) }
+
+// The column that follows a run.
+pub spec fn Layout.run_end(self, index: Int) -> Int { @run_position(index) + @run_total(index + 1) }
 
 spec fn gaps_before(runs: [Run], position: Int) -> Int {
   claim result >= 0

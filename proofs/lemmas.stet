@@ -7,3 +7,46 @@ proof fn filters_by_key<V>(entries: [MapEntry<Text, V>], name: Str) {
   claim entries.filter(entry => entry.key != name).map(entry => entry.key)
     == entries.map(entry => entry.key).filter(other => other != name)
 }
+
+// These are as many of a layout's runs as have been listed so far.
+spec fn are_first_runs(gaps: [Span], placed: Layout) -> Bool {
+  every index, gap in gaps {
+    gap.start == placed.run_start(index) and gap.end == placed.run_end(index)
+  }
+}
+
+// These are a layout's runs, and then any columns that are left after its last item.
+spec fn are_runs(gaps: [Span], placed: Layout, width: Int) -> Bool {
+  placed.fits(width)
+    and gaps.size == placed.run_count() + (if placed.end() < width { 1 } else { 0 })
+    and every index, gap in gaps {
+      gap.start == placed.run_start(index)
+        and gap.end == if index < placed.run_count() { placed.run_end(index) } else { width }
+    }
+}
+
+proof fn adds_up_runs(gaps: [Span], placed: Layout, width: Size, count: Int) {
+  require are_runs(gaps, placed, width), 0 <= count <= placed.run_count()
+  claim total_size(gaps[..count]) == placed.run_total(count)
+
+  if count > 0 { adds_up_runs(gaps, placed, width, count - 1) }
+}
+
+proof fn lists_every_gap(gaps: [Span], placed: Layout, width: Size) {
+  require are_runs(gaps, placed, width)
+  claim every column in 0..width { covers(gaps, column) == placed.is_gap(column) } by {
+    if column < placed.end() { layout.gaps_are_in_runs(placed, column) }
+  }
+
+  claim every index, gap in gaps {
+    (gaps.get(index - 1)?.end else -1) < gap.start < gap.end <= width
+  }
+
+  claim every index in 0..gaps.size { is_placeable(gaps, index, placed.size) } by {
+    adds_up_runs(gaps, placed, width, index)
+  }
+
+  claim placed.size + total_size(gaps) == width by {
+    adds_up_runs(gaps, placed, width, placed.run_count())
+  }
+}
