@@ -477,3 +477,12 @@ pub spec fn Alignment.differs_only_in(self, name: Str, before: Alignment<T>) -> 
     other == name or identical(@rows.get(other), before.rows.get(other))
   }
 }
+
+// Both have the same width, and the same items in the same columns under each name.
+pub spec fn Alignment.looks_like(self, other: Alignment<T>) -> Bool {
+  @width == other.width and @has_items_of(other) and every name: Text {
+    every position in 0..@size_of(name) {
+      @where_is(name, position) == other.where_is(name, position)
+    }
+  }
+}

@@ -1,7 +1,7 @@
 // Laws about several calls, which say what must never happen to a user. This file is only here for
 // its proofs, and the package's users can't import it.
 
-import ./alignment { Alignment, Span }
+import ./alignment { Alignment, Span, equals_by_looks, gaps_place_items }
 
 pub type GapEdit = open(Text, Int, Int) | close(Text, Int, Int) | slide(Text, Span, Int)
 
@@ -84,4 +84,16 @@ pub fn read_back(edit rows: Alignment<Int>, name: Str, cells: [Int], blank: Int)
 
   rows.add_padded(name, cells, blank)
   rows.padded(name, rows.all_columns(), blank)
+}
+
+// A row that's saved as its items and its gaps can always be loaded again, and loses nothing.
+pub fn save_then_load(edit rows: Alignment<Int>, name: Str) {
+  claim succeeds == (old rows).has(name)
+  claim rows == old rows
+
+  gaps = rows.gaps(name)
+  items = rows.remove_row(name)
+  rows.add_row(name, items, gaps)
+  proof gaps_place_items(rows, old rows, name)
+  proof equals_by_looks(rows, old rows)
 }

@@ -50,3 +50,27 @@ proof fn lists_every_gap(gaps: [Span], placed: Layout, width: Size) {
     adds_up_runs(gaps, placed, width, placed.run_count())
   }
 }
+
+// `==` goes by what can be read of two alignments, and not by the edits that made them.
+pub proof fn equals_by_looks(a: Alignment<Int>, b: Alignment<Int>) {
+  claim (a == b) == a.looks_like(b)
+
+  if a.looks_like(b) {
+    prove every name, row in a.rows {
+      b.has(name) and identical(row.layout, b.rows[name].layout)
+    } by {
+      layout.columns_decide_runs(row.layout, b.rows[name].layout)
+    }
+  }
+}
+
+// A row's gaps say where its items are.
+pub proof fn gaps_place_items(a: Alignment<Int>, b: Alignment<Int>, name: Str) {
+  require a.has(name), b.has(name), a.size_of(name) == b.size_of(name), a.width == b.width
+  require every column in 0..a.width { a.is_gap(name, column) == b.is_gap(name, column) }
+  claim every position in 0..a.size_of(name) {
+    a.where_is(name, position) == b.where_is(name, position)
+  }
+
+  layout.gaps_decide_columns(a.rows[name].layout, b.rows[name].layout, a.width, a.size_of(name))
+}

@@ -17,3 +17,42 @@ pub proof fn gaps_are_in_runs(layout: Layout, column: Int) {
     prove next < layout.run_count() and layout.run_start(next) <= column < layout.run_end(next)
   }
 }
+
+// Layouts with the same gaps have their first `count` items in the same columns.
+pub proof fn gaps_decide_columns(a: Layout, b: Layout, width: Size, count: Int) {
+  require 0 <= count <= a.size, a.size == b.size, a.fits(width), b.fits(width)
+  require every column in 0..width { a.is_gap(column) == b.is_gap(column) }
+  claim every position in 0..count { a.column(position) == b.column(position) }
+
+  if count > 0 {
+    gaps_decide_columns(a, b, width, count - 1)
+    prove not a.is_gap(b.column(count - 1)) and not b.is_gap(a.column(count - 1))
+  }
+}
+
+// There's only one way to store a set of columns, however it came about.
+pub proof fn columns_decide_runs(a: Layout, b: Layout) {
+  require has_same_columns(a, b)
+  claim identical(a, b)
+
+  shared_runs = min(a.runs.size, b.runs.size)
+  first_runs_agree(a, b, shared_runs + 1)
+  prove a.runs.get(shared_runs) == b.runs.get(shared_runs)
+  prove every index in 0..shared_runs { a.runs[index] == b.runs[index] }
+}
+
+proof fn first_runs_agree(a: Layout, b: Layout, count: Int) {
+  require has_same_columns(a, b), count >= 0
+  claim every index in 0..count { a.runs.get(index) == b.runs.get(index) }
+
+  if count > 0 {
+    first_runs_agree(a, b, count - 1)
+    position = min(a.run_position(count - 1), b.run_position(count - 1))
+    prove position == a.size or a.column(position) == b.column(position)
+    prove a.runs.get(count - 1) == b.runs.get(count - 1)
+  }
+}
+
+spec fn has_same_columns(a: Layout, b: Layout) -> Bool {
+  a.size == b.size and every position in 0..a.size { a.column(position) == b.column(position) }
+}
