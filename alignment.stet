@@ -280,13 +280,27 @@ pub fn Alignment.carry_span(self, source: Str, span: Span, target: Str) -> Span 
     }
   }
 
-  claim if succeeds and span.start == span.end { result.start == result.end }
+  claim if succeeds and span.start == span.end {
+    result.start == result.end
+      and result.is_within(@size_of(target))
+      and every position in 0..@size_of(target) {
+        (position < result.start) == (@where_is(target, position) < @left_edge(source, span.start))
+      }
+  }
 
   @positions_in(target, @columns_of(source, span))
 }
 
 // Returns the columns that a span of positions covers, including any gaps between its items.
 pub fn Alignment.columns_of(self, name: Str, span: Span) -> Span fails Problem {
+  claim succeeds == (@has(name) and span.is_within(@size_of(name)))
+  claim if succeeds {
+    result.is_within(@width)
+      and result.start == @left_edge(name, span.start)
+      and result.end
+        == if span.start < span.end { @where_is(name, span.end - 1) + 1 } else { result.start }
+  }
+
   row = @row(name)
   span.check_within(row.items.size)
   start = if span.start < row.items.size { row.layout.column_of(span.start) } else { @width }
@@ -436,6 +450,11 @@ pub spec fn Alignment.gap_before(self, name: Str, position: Int) -> Int {
   start = if position == 0 { 0 } else { @where_is(name, position - 1) + 1 }
   end = if position == @size_of(name) { @width } else { @where_is(name, position) }
   end - start
+}
+
+// The column of a row's item, or the alignment's end if the position is the row's size.
+pub spec fn Alignment.left_edge(self, name: Str, position: Int) -> Int {
+  if position == @size_of(name) { @width } else { @where_is(name, position) }
 }
 
 // The column that follows a row's last item.

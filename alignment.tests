@@ -83,6 +83,13 @@ test "an empty span stays beside the item that follows it" {
   expect rows.carry_span("b", Span(3, 3), "a") == Span(7, 7)
 }
 
+test "a span's columns have the gaps inside it, and not those around it" {
+  rows = aligned("a=-G-A--T-")
+  expect rows.columns_of("a", Span(0, 2)) == Span(1, 4)
+  expect rows.columns_of("a", Span(2, 2)) == Span(6, 6)
+  expect rows.columns_of("a", Span(3, 3)) == Span(8, 8)
+}
+
 test "a row can be saved as its items and its runs of gaps" {
   rows = aligned("a=-GA--T-")
   expect rows.gaps("a") == [Span(0, 1), Span(3, 5), Span(6, 7)]

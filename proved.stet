@@ -32,6 +32,12 @@ pub proof fn carries_back(rows: Alignment<Int>, source: Str, position: Int, targ
   }
 }
 
+// A span that's carried to its own row doesn't move, even if it's empty.
+pub proof fn carries_to_itself(rows: Alignment<Int>, name: Str, span: Span) {
+  require rows.has(name), 0 <= span.start <= span.end <= rows.size_of(name)
+  claim rows.carry_span(name, span, name) == span
+}
+
 // A gap that was just opened can always be closed, and that puts the row's items back.
 pub fn open_then_close(edit rows: Alignment<Int>, name: Str, column: Int, count: Int) {
   claim succeeds
