@@ -177,7 +177,11 @@ pub fn Alignment.remove_row(edit self, name: Str) -> List<T> fails Problem {
 // Returns the rows' names, in the order that they were added.
 pub fn Alignment.names(self) -> List<Text> { @rows.keys() }
 
-pub fn Alignment.has(self, name: Str) -> Bool { @rows.has(name) }
+pub fn Alignment.has(self, name: Str) -> Bool {
+  claim result == any other, _ in @rows { other == name }
+
+  @rows.has(name)
+}
 
 pub fn Alignment.all_columns(self) -> Span { Span(0, @width) }
 
@@ -351,6 +355,10 @@ pub fn Alignment.padded<T: Owned + Copy>(self, name: Str, columns: Span, blank: 
         row.layout.gap_start(position) - columns.start
       }
 
+    invariant every done in positions.start..position {
+      identical(cells[row.layout.column(done) - columns.start], row.items[done])
+    }
+
     invariant every offset, cell in cells {
       if row.layout.is_gap(columns.start + offset) { identical(cell, blank) }
     }
@@ -390,13 +398,27 @@ fn Row.locate(self, column: Size) -> Place {
 
 fn Row.positions_in(self, columns: Span) -> Span {
   require columns.is_within(max_width)
+  claim every position in 0..@layout.size {
+    (position < result.start) == (@layout.column(position) < columns.start)
+      and (position < result.end) == (@layout.column(position) < columns.end)
+  }
 
   Span(@layout.items_before(columns.start), @layout.items_before(columns.end))
 }
 
-pub fn Span.has(self, index: Int) -> Bool { @start <= index < @end }
+// Other claims are written in terms of these two, so each has its own to hold its meaning.
 
-fn Span.is_within(self, size: Int) -> Bool { 0 <= @start <= @end <= size }
+pub fn Span.has(self, index: Int) -> Bool {
+  claim result == not (index < @start or index >= @end)
+
+  @start <= index < @end
+}
+
+fn Span.is_within(self, size: Int) -> Bool {
+  claim result == not (@start < 0 or @end < @start or size < @end)
+
+  0 <= @start <= @end <= size
+}
 
 fn Span.check_within(self, size: Int) {
   if not @is_within(size) { fail Problem.bad_span(self) }

@@ -83,6 +83,11 @@ test "an empty span stays beside the item that follows it" {
   expect rows.carry_span("b", Span(3, 3), "a") == Span(7, 7)
 }
 
+test "a span has its start and not its end" {
+  expect [0, 1, 2, 3].filter(index => Span(1, 3).has(index)) == [1, 2]
+  expect not Span(1, 1).has(1) and not Span(3, 1).has(2)
+}
+
 test "a span's columns have the gaps inside it, and not those around it" {
   rows = aligned("a=-G-A--T-")
   expect rows.columns_of("a", Span(0, 2)) == Span(1, 4)
