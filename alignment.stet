@@ -84,6 +84,7 @@ pub fn Alignment.add_row(edit self, name: Str, take items: List<T>, gaps: [Span]
     identical(@rows[name].items, old items) and @differs_only_in(name, old self)
   }
 
+  claim if succeeds { @names() == (old self).names() + [name] }
   claim if succeeds {
     @width == max(old @width, length) and every column in 0..@width {
       @is_gap(name, column) == (column >= length or covers(gaps, column))

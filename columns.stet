@@ -7,6 +7,7 @@ part of alignment
 pub fn Alignment.slice<T: Owned + Copy>(self, columns: Span) -> Alignment<T> fails Problem {
   claim succeeds == columns.is_within(@width)
   claim if succeeds { result.is_part_of(self, columns) }
+  claim if succeeds { result.names() == @names() }
 
   columns.check_within(@width)
   var rows = Map<Text, Row<T>>()
@@ -20,6 +21,7 @@ pub fn Alignment.cut<T: Owned + Copy>(edit self, columns: Span) -> ignorable Ali
     fails Problem {
   claim succeeds == columns.is_within(old @width)
   claim if fails { identical(self, old self) }
+  claim @names() == (old self).names() and if succeeds { result.names() == @names() }
   claim if succeeds {
     result.is_part_of(old self, columns) and @is_rest_of(old self, columns)
   }

@@ -11,6 +11,7 @@ pub fn Alignment.open_gap(edit self, name: Str, column: Int, count: Int = 1) fai
   claim succeeds
     == (before.has(name) and 0 <= column <= before.width and count >= 0 and needed <= max_width)
   claim if fails { identical(self, before) }
+  claim @names() == before.names()
   claim @has_items_of(before) and @differs_only_in(name, before)
   claim if succeeds {
     @width == max(before.width, needed) and every position in 0..@size_of(name) {
@@ -40,6 +41,7 @@ pub fn Alignment.close_gap(edit self, name: Str, column: Int, count: Int = 1) fa
       })
 
   claim if fails { identical(self, before) }
+  claim @names() == before.names()
   claim @has_items_of(before) and @differs_only_in(name, before) and @width == before.width
   claim if succeeds {
     every position in 0..@size_of(name) {
@@ -65,6 +67,7 @@ pub fn Alignment.slide(edit self, name: Str, block: Span, distance: Int) -> igno
 
   claim succeeds == (before.has(name) and block.is_within(before.size_of(name)))
   claim if fails { identical(self, before) }
+  claim @names() == before.names()
   claim @has_items_of(before) and @differs_only_in(name, before) and @width == before.width
   claim if succeeds {
     min(distance, 0) <= result <= max(distance, 0) and every position in 0..@size_of(name) {

@@ -30,6 +30,10 @@ pub fn Alignment.join<T: Owned + Copy + Equal>(
     }
   }
 
+  claim if succeeds {
+    result.names() == @names() + other.names().filter(name => name != common)
+  }
+
   claim if succeeds { result.lines_up_as(self) and result.lines_up_as(other) }
   claim if succeeds { result.meets_only_at(common, self, other) }
 
@@ -61,6 +65,7 @@ pub fn Alignment.join<T: Owned + Copy + Equal>(
 fn Alignment.add_rows_of<T: Owned + Copy>(edit self, side: Alignment<T>, map: Layout) {
   proved require map.size == side.width, map.fits(@width)
   claim @width == old @width
+  claim @names() == (old self).names() + side.names().filter(name => not (old self).has(name))
   claim every name: Text {
     if side.has(name) and not (old self).has(name) {
       @has(name) and @rows[name].is_spread_of(side.rows[name], map)
@@ -70,6 +75,17 @@ fn Alignment.add_rows_of<T: Owned + Copy>(edit self, side: Alignment<T>, map: La
   }
 
   for name, row in side.rows {
+    invariant @rows.keys()
+      == (old @rows).keys()
+        + side.rows.keys()[..side.rows.size - _rest.size()].filter(done => not (old self).has(done))
+    invariant every done: Text {
+      if side.has(done) and not _rest.has(done) and not (old self).has(done) {
+        @rows.has(done) and @rows[done].is_spread_of(side.rows[done], map)
+      } else {
+        identical(@rows.get(done), (old @rows).get(done))
+      }
+    }
+
     if not @rows.has(name) {
       @rows[name] = Row { items: row.items, layout: row.layout.spread(map) }
     }
