@@ -36,6 +36,7 @@ pub fn Alignment.join<T: Owned + Copy + Equal>(
 
   claim if succeeds { result.lines_up_as(self) and result.lines_up_as(other) }
   claim if succeeds { result.meets_only_at(common, self, other) }
+  claim if succeeds { result.has_left_first(common, self, other) }
 
   left = @row(common)
   right = other.row(common)
@@ -58,6 +59,7 @@ pub fn Alignment.join<T: Owned + Copy + Equal>(
   proof keeps_lined_up(joined, self, merged.left)
   proof keeps_lined_up(joined, other, merged.right)
   proof adds_no_meetings(joined, common, self, other, merged)
+  proof puts_left_first(joined, common, self, other, merged)
   joined
 }
 
@@ -128,6 +130,35 @@ pub spec fn Alignment.meets_only_at(
   }
 }
 
+// If an item from each side faced the same gap in the common row, the left side's comes first.
+pub spec fn Alignment.has_left_first(
+  self,
+  common: Str,
+  left: Alignment<T>,
+  right: Alignment<T>,
+) -> Bool {
+  every a, row_a in left.rows {
+    every b, row_b in right.rows {
+      every p in 0..row_a.items.size {
+        every q in 0..row_b.items.size {
+          every next in 0..=left.size_of(common) {
+            if left.is_in_gap(common, next, left.where_is(a, p))
+                and right.is_in_gap(common, next, right.where_is(b, q)) {
+              @where_is(a, p) < @where_is(b, q)
+            }
+          }
+        }
+      }
+    }
+  }
+}
+
+// The column is one of the gaps just before a row's item, or at its end if the position is its
+// size.
+spec fn Alignment.is_in_gap(self, name: Str, position: Int, column: Int) -> Bool {
+  @left_edge(name, position) - @gap_before(name, position) <= column < @left_edge(name, position)
+}
+
 spec fn Row.is_spread_of(self, source: Row<T>, map: Layout) -> Bool {
   identical(@items, source.items) and every position in 0..@items.size {
     @layout.column(position) == map.column(source.layout.column(position))
@@ -164,4 +195,21 @@ proof fn adds_no_meetings<T: Owned>(
   )
   require joined.follows(left, merged.left), joined.follows(right, merged.right)
   claim joined.meets_only_at(common, left, right)
+}
+
+proof fn puts_left_first<T: Owned>(
+  joined: Alignment<T>,
+  common: Str,
+  left: Alignment<T>,
+  right: Alignment<T>,
+  merged: Merged,
+) {
+  require left.has(common), right.has(common), left.size_of(common) == right.size_of(common)
+  require merged.left.size == left.width, merged.right.size == right.width
+  require every position in 0..=left.size_of(common) {
+    merged.has_left_first(left.rows[common].layout, right.rows[common].layout, position)
+  }
+
+  require joined.follows(left, merged.left), joined.follows(right, merged.right)
+  claim joined.has_left_first(common, left, right)
 }

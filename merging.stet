@@ -15,6 +15,7 @@ pub fn merge(left: Layout, left_width: Size, right: Layout, right_width: Size) -
   claim result.width == left_width + right_width - left.size
   claim result.left.size == left_width and result.right.size == right_width
   claim result.joins_just(left, right, left.size)
+  claim every position in 0..=left.size { result.has_left_first(left, right, position) }
 
   var merged = Merged { left: Layout.solid(0), right: Layout.solid(0), width: 0 }
   var position: Size = 0
@@ -23,6 +24,7 @@ pub fn merge(left: Layout, left_width: Size, right: Layout, right_width: Size) -
     invariant merged.right.size == right.gap_start(position)
     invariant merged.width == merged.left.size + merged.right.size - position
     invariant merged.joins_just(left, right, position)
+    invariant every done in 0..position { merged.has_left_first(left, right, done) }
     decreases left.size - position
 
     left_gaps = left.gap_before(position, left_width)
@@ -56,4 +58,13 @@ pub spec fn Merged.joins_just(self, left: Layout, right: Layout, size: Int) -> B
         }
       }
     }
+}
+
+// The left side's columns before an item of the row all precede those that the right side has after
+// the item before it. The position after the row's last item stands for the edge.
+pub spec fn Merged.has_left_first(self, left: Layout, right: Layout, position: Int) -> Bool {
+  end = if position == left.size { @left.size } else { left.column(position) }
+  every a in 0..end {
+    every b in right.gap_start(position)..@right.size { @left.column(a) < @right.column(b) }
+  }
 }
