@@ -142,6 +142,12 @@ test "alignments are equal if they look the same, however they came to" {
 
 test "a problem says what was wrong" {
   expect "{Problem.no_such_row("b")}" == "there's no row named b"
+  expect "{Problem.duplicate_row("a")}" == "there's already a row named a"
+  expect "{Problem.no_such_position(-4)}" == "the row has no item at position -4"
+  expect "{Problem.no_such_column(7)}" == "there's no column 7"
   expect "{Problem.bad_span(Span(3, 1))}" == "the span 3..1 runs backward or is out of range"
   expect "{Problem.not_a_gap(2)}" == "the row has an item in column 2"
+  expect "{Problem.negative_count(-3)}" == "a count can't be negative, but it's -3"
+  expect "{Problem.rows_differ(5)}" == "the two copies of the common row differ at position 5"
+  expect "{Problem.too_wide}" == "an alignment can't have more than 72057594037927936 columns"
 }
