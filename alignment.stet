@@ -78,6 +78,19 @@ pub fn Alignment.add_row(edit self, name: Str, take items: List<T>, gaps: [Span]
 
   claim succeeds
     == (not (old self).has(name) and can_go_among(gaps, (old items).size) and length <= max_width)
+  claim if fails problem {
+    match problem {
+      :duplicate_row(taken) => taken == name and (old self).has(name)
+      :bad_span(bad) => any index, gap in gaps {
+        gap == bad and not is_placeable(gaps, index, (old items).size)
+      }
+      :too_wide => any count in 0..=gaps.size {
+        (old items).size + total_size(gaps[..count]) > max_width
+      }
+      else => false
+    }
+  }
+
   claim if fails { identical(self, old self) }
   claim if gaps.is_empty() { fails == (old self).has(name) }
   claim if succeeds {
@@ -121,6 +134,7 @@ pub fn Alignment.add_row(edit self, name: Str, take items: List<T>, gaps: [Span]
 pub fn Alignment.add_padded<T: Owned + Copy + Equal>(edit self, name: Str, cells: [T], blank: T)
     fails Problem {
   claim fails == (old self).has(name)
+  claim succeeds or fails :duplicate_row(name)
   claim if fails { identical(self, old self) }
   claim if succeeds {
     @width == max(old @width, cells.size) and @differs_only_in(name, old self)
@@ -162,6 +176,7 @@ pub fn Alignment.remove_row(edit self, name: Str) -> List<T> fails Problem {
   spec before = old self
 
   claim succeeds == before.has(name)
+  claim succeeds or fails :no_such_row(name)
   claim if fails { identical(self, before) }
   claim @width == before.width and not @has(name) and @differs_only_in(name, before)
   claim if succeeds { identical(result, before.rows[name].items) }
@@ -190,6 +205,7 @@ pub fn Alignment.all_columns(self) -> Span { Span(0, @width) }
 pub fn Alignment.items(self, name: Str) -> [T] fails Problem {
   from self
   claim succeeds == @has(name)
+  claim succeeds or fails :no_such_row(name)
   claim if succeeds { identical(result, @rows[name].items) }
 
   @row(name).items
@@ -199,6 +215,7 @@ pub fn Alignment.items(self, name: Str) -> [T] fails Problem {
 // takes to save the row.
 pub fn Alignment.gaps(self, name: Str) -> List<Span> fails Problem {
   claim succeeds == @has(name)
+  claim succeeds or fails :no_such_row(name)
   claim if succeeds {
     every column in 0..@width { covers(result, column) == @is_gap(name, column) }
   }
@@ -231,6 +248,10 @@ pub fn Alignment.gaps(self, name: Str) -> List<Span> fails Problem {
 // Returns the column that holds the item at a position.
 pub fn Alignment.column_of(self, name: Str, position: Int) -> Int fails Problem {
   claim succeeds == (@has(name) and 0 <= position < @size_of(name))
+  claim if fails {
+    if @has(name) { fails :no_such_position(position) } else { fails :no_such_row(name) }
+  }
+
   claim if succeeds { result == @where_is(name, position) and 0 <= result < @width }
 
   row = @row(name)
@@ -241,6 +262,10 @@ pub fn Alignment.column_of(self, name: Str, position: Int) -> Int fails Problem 
 // Says what a row has in a column.
 pub fn Alignment.locate(self, name: Str, column: Int) -> Place fails Problem {
   claim succeeds == (@has(name) and 0 <= column < @width)
+  claim if fails {
+    if @has(name) { fails :no_such_column(column) } else { fails :no_such_row(name) }
+  }
+
   claim if succeeds { @is_place(name, column, result) }
 
   row = @row(name)
@@ -251,6 +276,7 @@ pub fn Alignment.locate(self, name: Str, column: Int) -> Place fails Problem {
 // Returns what each row has in a column, in the order of `names`, with none for a gap.
 pub fn Alignment.column<T: Owned + Copy>(self, column: Int) -> List<T?> fails Problem {
   claim succeeds == (0 <= column < @width)
+  claim succeeds or fails :no_such_column(column)
   claim if succeeds {
     result.size == @names().size and every index, name in @names() {
       if result[index] is some(item) { @holds(name, column, item) } else { @is_gap(name, column) }
@@ -266,6 +292,15 @@ pub fn Alignment.column<T: Owned + Copy>(self, column: Int) -> List<T?> fails Pr
 // Carries a position in one row to the place that it faces in another.
 pub fn Alignment.carry(self, source: Str, position: Int, target: Str) -> Place fails Problem {
   claim succeeds == (@has(source) and @has(target) and 0 <= position < @size_of(source))
+  claim if fails problem {
+    match problem {
+      :no_such_row(bad) => (bad == source or bad == target) and not @has(bad)
+      :no_such_position(bad) =>
+        bad == position and @has(source) and not (0 <= bad < @size_of(source))
+      else => false
+    }
+  }
+
   claim if succeeds { @is_place(target, @where_is(source, position), result) }
 
   @locate(target, @column_of(source, position))
@@ -277,6 +312,14 @@ pub fn Alignment.carry(self, source: Str, position: Int, target: Str) -> Place f
 // left edge of the item at its position, or else to the alignment's end.
 pub fn Alignment.carry_span(self, source: Str, span: Span, target: Str) -> Span fails Problem {
   claim succeeds == (@has(source) and @has(target) and span.is_within(@size_of(source)))
+  claim if fails problem {
+    match problem {
+      :no_such_row(bad) => (bad == source or bad == target) and not @has(bad)
+      :bad_span(bad) => bad == span and @has(source) and not bad.is_within(@size_of(source))
+      else => false
+    }
+  }
+
   claim if succeeds and span.start < span.end {
     result.is_within(@size_of(target)) and every position in 0..@size_of(target) {
       (position < result.start) == (@where_is(target, position) < @where_is(source, span.start))
@@ -299,6 +342,10 @@ pub fn Alignment.carry_span(self, source: Str, span: Span, target: Str) -> Span 
 // Returns the columns that a span of positions covers, including any gaps between its items.
 pub fn Alignment.columns_of(self, name: Str, span: Span) -> Span fails Problem {
   claim succeeds == (@has(name) and span.is_within(@size_of(name)))
+  claim if fails {
+    if @has(name) { fails :bad_span(span) } else { fails :no_such_row(name) }
+  }
+
   claim if succeeds {
     result.is_within(@width)
       and result.start == @left_edge(name, span.start)
@@ -315,6 +362,10 @@ pub fn Alignment.columns_of(self, name: Str, span: Span) -> Span fails Problem {
 // Returns the positions of the items that a row has in some columns.
 pub fn Alignment.positions_in(self, name: Str, columns: Span) -> Span fails Problem {
   claim succeeds == (@has(name) and columns.is_within(@width))
+  claim if fails {
+    if @has(name) { fails :bad_span(columns) } else { fails :no_such_row(name) }
+  }
+
   claim if succeeds {
     result.is_within(@size_of(name)) and every position in 0..@size_of(name) {
       result.has(position) == columns.has(@where_is(name, position))
@@ -330,6 +381,10 @@ pub fn Alignment.positions_in(self, name: Str, columns: Span) -> Span fails Prob
 pub fn Alignment.padded<T: Owned + Copy>(self, name: Str, columns: Span, blank: T) -> List<T>
     fails Problem {
   claim succeeds == (@has(name) and columns.is_within(@width))
+  claim if fails {
+    if @has(name) { fails :bad_span(columns) } else { fails :no_such_row(name) }
+  }
+
   claim if succeeds {
     result.size == columns.end - columns.start and every position, item in @rows[name].items {
       column = @where_is(name, position)

@@ -46,16 +46,18 @@ test "reading outside the alignment is refused" {
   rows = aligned("a=G-A")
   expect rows.items("b") fails :no_such_row("b")
   position = each(-1, 2, Int.max_value())
-  expect rows.column_of("a", position) fails :no_such_position(_)
+  expect rows.column_of("a", position) fails :no_such_position(position)
   columns = each(Span(-1, 1), Span(2, 1), Span(0, 4))
-  expect rows.positions_in("a", columns) fails :bad_span(_)
-  expect rows.padded("a", columns, '-') fails :bad_span(_)
+  expect rows.positions_in("a", columns) fails :bad_span(columns)
+  expect rows.padded("a", columns, '-') fails :bad_span(columns)
 }
 
 test "a column has an entry for each row" {
   rows = aligned("a=GA- b=G-T")
   expect rows.column(0) == [some('G'), some('G')] and rows.column(2) == [none, some('T')]
-  expect rows.column(each(-1, 3)) fails :no_such_column(_)
+  outside = each(Int.min_value(), -1, 3, Int.max_value())
+  expect rows.column(outside) fails :no_such_column(outside)
+  expect rows.locate("a", outside) fails :no_such_column(outside)
 }
 
 test "a position carries to the item that it faces, or to the two around a gap" {
@@ -121,7 +123,7 @@ test "an empty gap can be anywhere that the items reach" {
 test "gaps that are out of order, overlap or lie beyond the items are refused" {
   var rows = aligned("a=GA")
   second = each(Span(0, 1), Span(2, 4), Span(4, 3), Span(6, 7), Span(Int.min_value(), 4))
-  expect rows.add_row("b", "GAT".bytes, [Span(1, 3), second]) fails :bad_span(_)
+  expect rows.add_row("b", "GAT".bytes, [Span(1, 3), second]) fails :bad_span(second)
   expect picture(rows) == "a=GA"
 }
 

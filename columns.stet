@@ -6,6 +6,7 @@ part of alignment
 // start again at 0, and `positions_in` says which items it has.
 pub fn Alignment.slice<T: Owned + Copy>(self, columns: Span) -> Alignment<T> fails Problem {
   claim succeeds == columns.is_within(@width)
+  claim succeeds or fails :bad_span(columns)
   claim if succeeds { result.is_part_of(self, columns) }
   claim if succeeds { result.names() == @names() }
 
@@ -20,6 +21,7 @@ pub fn Alignment.slice<T: Owned + Copy>(self, columns: Span) -> Alignment<T> fai
 pub fn Alignment.cut<T: Owned + Copy>(edit self, columns: Span) -> ignorable Alignment<T>
     fails Problem {
   claim succeeds == columns.is_within(old @width)
+  claim succeeds or fails :bad_span(columns)
   claim if fails { identical(self, old self) }
   claim @names() == (old self).names() and if succeeds { result.names() == @names() }
   claim if succeeds {

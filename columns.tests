@@ -23,6 +23,8 @@ test "cutting every column leaves the rows, with nothing in them" {
 
 test "a cut outside the alignment is refused" {
   var rows = aligned("a=GA b=-A")
-  expect rows.cut(each(Span(-1, 1), Span(1, 0), Span(1, 3))) fails :bad_span(_)
+  columns = each(Span(-1, 1), Span(1, 0), Span(1, 3))
+  expect rows.slice(columns) fails :bad_span(columns)
+  expect rows.cut(columns) fails :bad_span(columns)
   expect picture(rows) == "a=GA b=-A"
 }

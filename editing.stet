@@ -10,6 +10,16 @@ pub fn Alignment.open_gap(edit self, name: Str, column: Int, count: Int = 1) fai
 
   claim succeeds
     == (before.has(name) and 0 <= column <= before.width and count >= 0 and needed <= max_width)
+  claim if fails problem {
+    match problem {
+      :no_such_row(bad) => bad == name and not before.has(name)
+      :no_such_column(bad) => bad == column and not (0 <= column <= before.width)
+      :negative_count(bad) => bad == count and count < 0
+      :too_wide => needed > max_width
+      else => false
+    }
+  }
+
   claim if fails { identical(self, before) }
   claim @names() == before.names()
   claim @has_items_of(before) and @differs_only_in(name, before)
@@ -40,6 +50,22 @@ pub fn Alignment.close_gap(edit self, name: Str, column: Int, count: Int = 1) fa
         not (column <= before.where_is(name, position) < column + count)
       })
 
+  claim if fails problem {
+    match problem {
+      :no_such_row(bad) => bad == name and not before.has(name)
+      :no_such_column(bad) => if 0 <= column <= before.width {
+        bad == before.width and column + count > bad
+      } else {
+        bad == column
+      }
+      :negative_count(bad) => bad == count and count < 0
+      :not_a_gap(bad) => column <= bad < column + count
+        and not before.is_gap(name, bad)
+        and every earlier in column..bad { before.is_gap(name, earlier) }
+      else => false
+    }
+  }
+
   claim if fails { identical(self, before) }
   claim @names() == before.names()
   claim @has_items_of(before) and @differs_only_in(name, before) and @width == before.width
@@ -66,6 +92,10 @@ pub fn Alignment.slide(edit self, name: Str, block: Span, distance: Int) -> igno
   spec before = old self
 
   claim succeeds == (before.has(name) and block.is_within(before.size_of(name)))
+  claim if fails {
+    if before.has(name) { fails :bad_span(block) } else { fails :no_such_row(name) }
+  }
+
   claim if fails { identical(self, before) }
   claim @names() == before.names()
   claim @has_items_of(before) and @differs_only_in(name, before) and @width == before.width

@@ -18,6 +18,18 @@ pub fn Alignment.join<T: Owned + Copy + Equal>(
       and @rows[common].items == other.rows[common].items
       and width <= max_width
       and every name: Text { name == common or not (@has(name) and other.has(name)) })
+  claim if fails problem {
+    match problem {
+      :no_such_row(bad) => bad == common and not (@has(common) and other.has(common))
+      :rows_differ(position) => @has(common)
+        and other.has(common)
+        and first_differ_at(@rows[common].items, other.rows[common].items, position)
+      :duplicate_row(bad) => bad != common and @has(bad) and other.has(bad)
+      :too_wide => width > max_width
+      else => false
+    }
+  }
+
   claim if succeeds {
     result.width == width and every name: Text {
       result.has(name) == (@has(name) or other.has(name))
@@ -92,6 +104,13 @@ fn Alignment.add_rows_of<T: Owned + Copy>(edit self, side: Alignment<T>, map: La
       @rows[name] = Row { items: row.items, layout: row.layout.spread(map) }
     }
   }
+}
+
+// Two rows agree up to a position, and there they have different items or just one of them ends.
+spec fn first_differ_at<T: Owned + Copy + Equal>(a: [T], b: [T], position: Int) -> Bool {
+  0 <= position <= min(a.size, b.size)
+    and a[..position] == b[..position]
+    and a.get(position) != b.get(position)
 }
 
 // Of any two items in `side`, the same one is to the left here, or they share a column in both.

@@ -14,7 +14,8 @@ test "items that face the same gap in the common row aren't lined up with each o
 
 test "the common row has to be on both sides, with the same items" {
   rows = aligned("r=GAT a=GA-")
-  expect rows.join(aligned("b=GAT"), each("r", "b")) fails :no_such_row(_)
+  missing = each("r", "b")
+  expect rows.join(aligned("b=GAT"), missing) fails :no_such_row(missing)
   expect rows.join(aligned("r=G-CT"), "r") fails :rows_differ(1)
   expect rows.join(aligned("r=GATT"), "r") fails :rows_differ(3)
 }

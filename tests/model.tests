@@ -90,7 +90,7 @@ fn take_step(edit rows: Alignment<Int>, edit model: Grid, step: Step) {
       if model.slide(row, block, distance) is some(moved) {
         expect rows.slide("{row}", block, distance) == moved
       } else {
-        expect rows.slide("{row}", block, distance) fails :bad_span(_)
+        expect rows.slide("{row}", block, distance) fails :bad_span(block)
       }
     }
     :cut(start, size) => {
@@ -98,7 +98,7 @@ fn take_step(edit rows: Alignment<Int>, edit model: Grid, step: Step) {
       if model.cut(columns) is some(piece) {
         expect_same(rows.cut(columns), piece)
       } else {
-        expect rows.cut(columns) fails :bad_span(_)
+        expect rows.cut(columns) fails :bad_span(columns)
       }
     }
   }
