@@ -380,6 +380,7 @@ pub fn Alignment.positions_in(self, name: Str, columns: Span) -> Span fails Prob
 // Returns what a row has in some columns, with `blank` for each gap.
 pub fn Alignment.padded<T: Owned + Copy>(self, name: Str, columns: Span, blank: T) -> List<T>
     fails Problem {
+  claim terminates
   claim succeeds == (@has(name) and columns.is_within(@width))
   claim if fails {
     if @has(name) { fails :bad_span(columns) } else { fails :no_such_row(name) }

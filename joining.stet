@@ -12,6 +12,7 @@ pub fn Alignment.join<T: Owned + Copy + Equal>(
 ) -> Alignment<T> fails Problem {
   spec width = @width + other.width - @size_of(common)
 
+  claim terminates
   claim succeeds
     == (@has(common)
       and other.has(common)

@@ -73,6 +73,8 @@ pub fn Layout.block_size(self, first: Size) -> Size {
     @column(position) == @column(first) + position - first
   }
 
+  claim first + result == @size or @column(first + result) > @column(first) + result
+
   (@runs.get(runs_up_to(@runs, first))?.position else @size) - first
 }
 
