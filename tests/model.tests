@@ -10,15 +10,17 @@ type RowIndex = Int where 0 <= it < 3
 // These reach a little outside what's allowed, so that refusals are compared too.
 type Index = Int where -1 <= it <= 10
 type Count = Int where -1 <= it <= 4
-type Distance = Int where -5 <= it <= 5
 
 type Step =
   | open_gap(RowIndex, Index, Count)
   | close_gap(RowIndex, Index, Count)
-  | slide(RowIndex, Index, Count, Distance)
+  | slide(RowIndex, Index, Count, Int)
   | cut(Index, Count)
 
 type Steps = List<Step> where it.size <= 30
+
+type RowStep = add(RowIndex, Shape) | remove(RowIndex) | cut(Index, Count)
+type RowSteps = List<RowStep> where it.size <= 30
 
 test "edits agree with a plain grid" (shapes: [Shape; 3], steps: Steps) {
   var model = grid_of(shapes)
@@ -30,6 +32,39 @@ test "edits agree with a plain grid" (shapes: [Shape; 3], steps: Steps) {
   }
 
   expect_same_carries(rows, model)
+}
+
+test "rows come and go as in a plain grid" (steps: RowSteps) {
+  var rows = Alignment<Int>.new(), model = Grid { rows: [], width: 0 }, names = List<Text>()
+  for number, step in steps {
+    match step {
+      :add(row, shape) => {
+        name = "{row}"
+        cells = numbered(shape, number * 100)
+        if names.has(name) {
+          expect rows.add_padded(name, cells, blank) fails :duplicate_row(name)
+        } else {
+          rows.add_padded(name, cells, blank)
+          names.push(name)
+          model.rows.push(cells)
+          model.fill_out()
+        }
+      }
+      :remove(row) => {
+        name = "{row}"
+        if names.find(name) is some(index) {
+          names.remove(index)
+          expect rows.remove_row(name) == model.rows.remove(index).filter(cell => cell != blank)
+        } else {
+          expect rows.remove_row(name) fails :no_such_row(name)
+        }
+      }
+      :cut(start, size) => take_step(edit rows, edit model, :cut(start, size))
+    }
+
+    expect rows.names() == names
+    expect_same(rows, model)
+  }
 }
 
 test "a join agrees with a plain grid" (left: [Shape; 3], right: [Shape; 3]) {
@@ -105,16 +140,13 @@ fn take_step(edit rows: Alignment<Int>, edit model: Grid, step: Step) {
 }
 
 // No two items are equal, so one that's swapped for another is noticed.
+fn numbered(shape: Shape, first: Int) -> List<Int> {
+  List.filled_by(shape.size, at => if shape[at] { first + at } else { blank })
+}
+
 fn grid_of(shapes: [Shape]) -> Grid {
   var model = Grid { rows: [], width: 0 }
-  for row, shape in shapes {
-    model.rows.push(List.filled_by(shape.size, at => if shape[at] {
-      row * 100 + at
-    } else {
-      blank
-    }))
-  }
-
+  for row, shape in shapes { model.rows.push(numbered(shape, row * 100)) }
   model.fill_out()
   model
 }
@@ -143,7 +175,8 @@ fn expect_same(rows: Alignment<Int>, model: Grid) {
     expect rebuilt.padded(name, rebuilt.all_columns(), blank) == model.rows[row]
   }
 
-  expect rebuilt == rows
+  // With no rows, there's nothing to rebuild the width from.
+  expect (rebuilt == rows) == (model.rows.size > 0 or model.width == 0)
 }
 
 fn expect_same_carries(rows: Alignment<Int>, model: Grid) {
