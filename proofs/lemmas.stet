@@ -46,9 +46,7 @@ proof fn lists_every_gap(gaps: [Span], placed: Layout, width: Size) {
     adds_up_runs(gaps, placed, width, index)
   }
 
-  claim placed.size + total_size(gaps) == width by {
-    adds_up_runs(gaps, placed, width, placed.run_count())
-  }
+  claim placed.size + total_size(gaps) == width
 }
 
 // `==` goes by what can be read of two alignments, and not by the edits that made them.

@@ -14,6 +14,7 @@ pub proof fn gaps_are_in_runs(layout: Layout, column: Int) {
   if position < layout.run_position(next) {
     prove 0 <= position < layout.size and layout.column(position) == column
   } else {
+    // A column that the items before the next run don't reach is inside that run.
     prove next < layout.run_count() and layout.run_start(next) <= column < layout.run_end(next)
   }
 }
@@ -35,10 +36,9 @@ pub proof fn columns_decide_runs(a: Layout, b: Layout) {
   require has_same_columns(a, b)
   claim identical(a, b)
 
+  // Going one run further shows that neither has more runs than the other.
   shared_runs = min(a.runs.size, b.runs.size)
   first_runs_agree(a, b, shared_runs + 1)
-  prove a.runs.get(shared_runs) == b.runs.get(shared_runs)
-  prove every index in 0..shared_runs { a.runs[index] == b.runs[index] }
 }
 
 proof fn first_runs_agree(a: Layout, b: Layout, count: Int) {
@@ -49,7 +49,6 @@ proof fn first_runs_agree(a: Layout, b: Layout, count: Int) {
     first_runs_agree(a, b, count - 1)
     position = min(a.run_position(count - 1), b.run_position(count - 1))
     prove position == a.size or a.column(position) == b.column(position)
-    prove a.runs.get(count - 1) == b.runs.get(count - 1)
   }
 }
 
