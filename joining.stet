@@ -65,7 +65,12 @@ pub fn Alignment.join<T: Owned + Copy + Equal>(
   merged = merge(left.layout, @width, right.layout, other.width)
   var joined = Alignment<T> { width: merged.width, rows: Map() }
   joined.add_rows_of(self, merged.left)
+  spec first_side = joined
+  prove first_side.names() == @names()  // None was left out, since the join began with no rows.
   joined.add_rows_of(other, merged.right)
+
+  // The common row is the only one of the other's that was already there.
+  proof filter_same(other.rows.keys(), name => not first_side.has(name), name => name != common)
 
   // The common row came from the left, but it's also where the right's map would have put it.
   prove joined.follows(self, merged.left) and joined.follows(other, merged.right)
