@@ -27,5 +27,11 @@
   the alignment's end if no item does.
 - Sliding an empty block moves nothing and returns 0, and a count of 0 opens or closes nothing.
 - A gap can be opened at any column or just after the last, and the alignment grows to hold it.
+- `add_row` accepts gaps that touch, and empty ones wherever a gap could start.
+- Removing a row never changes the width, even if it's the last row. So an alignment can have
+  columns and no rows, and saving its rows then doesn't save its width.
+- If several arguments are bad, the `Problem` may name any one of them.
+- If `close_gap` runs past the edge, it names the first column that isn't there. If items are in its
+  way, it names the column of the first.
 - Columns that are blank in every row stay until they're cut, and a join keeps them too.
 - A join's rows are the first alignment's and then the other's, each in their own order.

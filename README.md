@@ -63,21 +63,53 @@ carry a position, about 0.15 ms for a gap edit, 15 ms for a cut, and 1.7 s to jo
 
 ## What's proved
 
-- No series of opens, closes and slides changes a row's items or their order. Each moves just the
-  items that it should, by the right amount, and one that's refused changes nothing.
+Adding, removing and reading rows:
+- `add_row` accepts just the lists of gaps that are in order, don't overlap, start where the items
+  can reach and fit in 2^56 columns. It puts the items in the columns that those leave free.
+- `add_padded` puts each item in the column of its cell. `padded` gives each item in its column and
+  the blank in all the others, so a row reads back as it was added, with blanks up to the edge.
+- `column` gives each row's item in that column, or none if it has a gap, in the order of `names`.
+- `gaps` lists each whole run of gaps in order. If a row is removed, and then added again from its
+  items and its gaps, the alignment equals what it was.
+- Removing a row returns its items, and leaves the width and the other rows as they were.
 - Every item has a column of its own in its row, in order, within the one width that all rows share.
 - A position carries to the item in the same column, or to the nearest item on each side of the gap.
-  A span that isn't empty carries to exactly the items under it.
-- A slide never passes an item, and only stops short when it's touching an item or an edge.
+  A span carries to exactly the items under it. An empty one stays empty, at the left edge of the
+  item that follows it, or else at the alignment's end.
+
+Editing:
+- No series of opens, closes and slides changes a row's items or their order. Each moves just the
+  items that it should, by the right amount.
+- A slide never passes an item, only stops short when it's touching an item or an edge, and returns
+  how far it went. An empty block goes nowhere and returns 0.
 - Closing a gap that was just opened, or sliding a block back, puts the row's items where they were.
 - A cut puts each item in the piece or in what's left, lined up as it was.
 - A join keeps each row's items and how each side's rows were lined up. Items from the two sides
-  only share a column if they faced the same item of the common row.
-- Those calls succeed exactly when their arguments are valid, and no index or sum in the package
-  goes out of range.
+  only share a column if they faced the same item of the common row. If they faced the same gap in
+  it, the first alignment's are on the left.
 
-The proofs are checked with integers as the items, and the laws about several calls are in
-proved.stet. These are only tested, mostly against a plain grid of cells in tests/: where `add_row`
-and `add_padded` put the items, `remove_row`, what `column`, `columns_of` and `gaps` return, the
-blanks in `padded`, where an empty span is carried to, the order of the rows, which side's gap
-columns come first in a join, `==`, and which `Problem` a refusal gives.
+Throughout:
+- A call succeeds exactly when its arguments are valid. One that's refused changes nothing, and its
+  `Problem` names something that was really wrong.
+- Rows keep their order, and new ones go last.
+- `==` is true just when the widths match, and each name has the same items in the same columns.
+- No index or sum in those calls goes out of range.
+
+The laws about several calls are in proved.stet.
+
+### Where the proofs stop
+
+- They're checked with integers as the items. `add_padded`, `join` and `==` compare items by their
+  own `==`, so a float's NaN can't be a blank, or be in the common row of a join.
+- They say nothing about time or memory. `padded` builds every cell that it's asked for, so it runs
+  out of memory on a huge span, even if that's all gaps. Read a very wide row a window at a time.
+
+### What's only tested
+
+- The exact columns of a join. Its width and the order of its items are proved, but not where the
+  columns that are blank in every row end up. tests/ compares joins, edits and reads with a plain
+  grid of cells.
+- The wording of each `Problem`, the default arguments, and that `new` starts empty.
+- That a join, a cut and the edits finish on rows with two million runs, in test/large.stet.
+
+No rule rests on a check of a call's own answer at run time.
