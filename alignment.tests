@@ -19,6 +19,13 @@ test "items can be words" {
   expect rows.items("A") == ["in", "beginning"] and rows.column_of("A", 1) == 2
 }
 
+test "a NaN is refused as a blank, so that gaps aren't taken for items" {
+  nan = 0.0 / 0.0
+  var rows = Alignment<F64>.new()
+  expect rows.add_padded("a", [1.0, nan, 2.0], nan) fails _
+  expect rows.width == 0 and rows.names() == []
+}
+
 test "removing a row leaves the others in their order and their columns" {
   var rows = aligned("a=GATT b=G--T c=-A-- d=--T-")
   expect rows.remove_row("a") == "GATT".bytes
