@@ -92,6 +92,18 @@ pub fn read_back(edit rows: Alignment<Int>, name: Str, cells: [Int], blank: Int)
   rows.padded(name, rows.all_columns(), blank)
 }
 
+// A cell that was marked as a gap is never taken for an item. This law is about floats, since those
+// have a value that `==` can't find.
+pub fn add_floats(edit rows: Alignment<F64>, name: Str, cells: [F64], blank: F64) {
+  claim if succeeds {
+    every column, cell in cells {
+      if identical(cell, blank) { rows.is_gap(name, column) }
+    }
+  }
+
+  rows.add_padded(name, cells, blank)
+}
+
 // A row that's saved as its items and its gaps can always be loaded again, and loses nothing.
 pub fn save_then_load(edit rows: Alignment<Int>, name: Str) {
   claim succeeds == (old rows).has(name)
