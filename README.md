@@ -38,7 +38,7 @@ with `==`, which ignores the order of the rows.
 | Call | What it does |
 |-|-|
 | `add_row(name, items, gaps = [])` | Adds a row. Short rows get gaps at their ends. |
-| `add_padded(name, cells, blank)` | The same, from cells such as `"GA--T"` and `'-'`. |
+| `add_padded(name, cells, blank)` | The same, from cells such as `"GA--T"` and `'-'`. It refuses a blank that doesn't equal itself, such as NaN. |
 | `remove_row(name)` | Removes a row, and returns its items. |
 | `width`, `all_columns()`, `names()`, `has(name)` | The number of columns, their span, and the rows. |
 | `items(name)`, `gaps(name)` | A row's items, and its runs of gaps. `add_row` rebuilds it from those. |

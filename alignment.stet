@@ -30,6 +30,7 @@ pub type Problem =
   | no_such_position(Int)
   | no_such_column(Int)
   | bad_span(Span)
+  | bad_blank
   | negative_count(Int)
   | not_a_gap(Int)
   | rows_differ(Int)
@@ -43,6 +44,7 @@ Problem is Shown {
       :no_such_position(position) => "the row has no item at position {position}"
       :no_such_column(column) => "there's no column {column}"
       :bad_span(span) => "the span {span.start}..{span.end} runs backward or is out of range"
+      :bad_blank => "a blank has to equal itself, so it can't be a NaN or hold one"
       :negative_count(count) => "a count can't be negative, but it's {count}"
       :not_a_gap(column) => "the row has an item in column {column}"
       :rows_differ(position) => "the two copies of the common row differ at position {position}"
@@ -133,8 +135,11 @@ pub fn Alignment.add_row(edit self, name: Str, take items: List<T>, gaps: [Span]
 // "GA-T".
 pub fn Alignment.add_padded<T: Owned + Copy + Equal>(edit self, name: Str, cells: [T], blank: T)
     fails Problem {
-  claim fails == (old self).has(name)
-  claim succeeds or fails :duplicate_row(name)
+  claim succeeds == (not (old self).has(name) and blank == blank)
+  claim if fails {
+    if (old self).has(name) { fails :duplicate_row(name) } else { fails :bad_blank }
+  }
+
   claim if fails { identical(self, old self) }
   claim if succeeds {
     @width == max(old @width, cells.size) and @differs_only_in(name, old self)
@@ -155,6 +160,10 @@ pub fn Alignment.add_padded<T: Owned + Copy + Equal>(edit self, name: Str, cells
   }
 
   if @has(name) { fail Problem.duplicate_row(name) }
+
+  // No cell equals a NaN, so with that as the blank, every gap would be stored as an item.
+  if blank != blank { fail Problem.bad_blank }
+
   var items = List<T>(), placed = Layout.solid(0)
   for column, cell in cells {
     invariant placed.size == items.size and placed.fits(column)

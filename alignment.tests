@@ -22,8 +22,18 @@ test "items can be words" {
 test "a NaN is refused as a blank, so that gaps aren't taken for items" {
   nan = 0.0 / 0.0
   var rows = Alignment<F64>.new()
-  expect rows.add_padded("a", [1.0, nan, 2.0], nan) fails _
+  expect rows.add_padded("a", [1.0, nan, 2.0], nan) fails :bad_blank
   expect rows.width == 0 and rows.names() == []
+
+  var pairs = Alignment<(Int, F64)>.new()
+  expect pairs.add_padded("a", [(0, nan), (1, nan)], (0, nan)) fails :bad_blank
+}
+
+test "any other float can be the blank, and then a NaN is an item" {
+  blank = each(-1.0, 0.0, F64.infinity())
+  var rows = Alignment<F64>.new()
+  rows.add_padded("a", [1.0, blank, 0.0 / 0.0], blank)
+  expect rows.gaps("a") == [Span(1, 2)] and rows.items("a")[1].is_nan()
 }
 
 test "removing a row leaves the others in their order and their columns" {
@@ -155,6 +165,7 @@ test "a problem says what was wrong" {
   expect "{Problem.no_such_position(-4)}" == "the row has no item at position -4"
   expect "{Problem.no_such_column(7)}" == "there's no column 7"
   expect "{Problem.bad_span(Span(3, 1))}" == "the span 3..1 runs backward or is out of range"
+  expect "{Problem.bad_blank}" == "a blank has to equal itself, so it can't be a NaN or hold one"
   expect "{Problem.not_a_gap(2)}" == "the row has an item in column 2"
   expect "{Problem.negative_count(-3)}" == "a count can't be negative, but it's -3"
   expect "{Problem.rows_differ(5)}" == "the two copies of the common row differ at position 5"

@@ -95,6 +95,7 @@ pub fn read_back(edit rows: Alignment<Int>, name: Str, cells: [Int], blank: Int)
 // A cell that was marked as a gap is never taken for an item. This law is about floats, since those
 // have a value that `==` can't find.
 pub fn add_floats(edit rows: Alignment<F64>, name: Str, cells: [F64], blank: F64) {
+  claim succeeds == not ((old rows).has(name) or blank.is_nan())
   claim if succeeds {
     every column, cell in cells {
       if identical(cell, blank) { rows.is_gap(name, column) }
