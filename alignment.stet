@@ -145,6 +145,7 @@ pub fn Alignment.add_padded<T: Owned + Copy + Equal>(edit self, name: Str, cells
     @width == max(old @width, cells.size) and @differs_only_in(name, old self)
   }
 
+  claim if succeeds { @names() == (old self).names() + [name] }
   claim if succeeds {
     identical(@rows[name].items, cells.filter(cell => cell != blank))
   }
