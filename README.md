@@ -64,6 +64,7 @@ carry a position, about 0.15 ms for a gap edit, 15 ms for a cut, and 1.7 s to jo
 ## What's proved
 
 Adding, removing and reading rows:
+- A new alignment has no rows and no columns.
 - `add_row` accepts just the lists of gaps that are in order, don't overlap, start where the items
   can reach and fit in 2^56 columns. It puts the items in the columns that those leave free.
 - `add_padded` puts each item in the column of its cell. `padded` gives each item in its column and
@@ -109,7 +110,7 @@ The laws about several calls are in proved.stet.
 - The exact columns of a join. Its width and the order of its items are proved, but not where the
   columns that are blank in every row end up. tests/ compares joins, edits and reads with a plain
   grid of cells.
-- The wording of each `Problem`, the default arguments, and that `new` starts empty.
+- The wording of each `Problem`, and the default arguments.
 - That a join, a cut and the edits finish on rows with two million runs, in test/large.stet.
 
 No rule rests on a check of a call's own answer at run time.

@@ -69,7 +69,11 @@ pub type Alignment<T: Owned> { pub readonly width: Size, rows: Map<Text, Row<T>>
 Alignment is Equal
 
 // Returns an alignment with no rows and no columns.
-pub fn Alignment.new() -> Alignment<T> { Alignment { width: 0, rows: Map() } }
+pub fn Alignment.new() -> Alignment<T> {
+  claim result.width == 0 and result.names().is_empty()
+
+  Alignment { width: 0, rows: Map() }
+}
 
 // Adds a row whose items fill the columns that `gaps` leaves free. The gaps go from left to right,
 // as `Alignment.gaps` returns them. If the row is shorter or longer than the others, whichever is
