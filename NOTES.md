@@ -9,6 +9,9 @@
   Some tools overlay them, which is narrower but lines up items that nobody compared.
 - **What if two alignments have several rows in common?** They could disagree on how those line up,
   so the join is refused until the others are removed from one side.
+- **Should a NaN item match another NaN?** Items are compared by their own `==`, so it doesn't: NaN
+  is refused as a blank, and in the common row of a join. Allowing those would take a comparison
+  that the caller supplies.
 
 ## Rules that must always hold
 1. Opening, closing or sliding never changes my rows' items or their order, and moves only the

@@ -100,8 +100,9 @@ The laws about several calls are in proved.stet.
 
 ### Where the proofs stop
 
-- They're checked with integers as the items. `add_padded`, `join` and `==` compare items by their
-  own `==`, so a float's NaN can't be a blank, or be in the common row of a join.
+- They're checked with integers as the items, and `add_padded` with floats too. Items are compared
+  by their own `==`, and a NaN doesn't equal itself. So `join` refuses a common row that has one,
+  and an alignment that has one doesn't equal its own copy.
 - They say nothing about time or memory. `padded` builds every cell that it's asked for, so it runs
   out of memory on a huge span, even if that's all gaps. Read a very wide row a window at a time.
 

@@ -1,4 +1,4 @@
-import ./alignment { Span, max_width }
+import ./alignment { Alignment, Span, max_width }
 import ./tests/helpers { aligned, picture }
 
 test "a join lines up both sides through the common row" {
@@ -18,6 +18,16 @@ test "the common row has to be on both sides, with the same items" {
   expect rows.join(aligned("b=GAT"), missing) fails :no_such_row(missing)
   expect rows.join(aligned("r=G-CT"), "r") fails :rows_differ(1)
   expect rows.join(aligned("r=GATT"), "r") fails :rows_differ(3)
+}
+
+test "a NaN is refused in the common row, and kept in any other" {
+  var rows = Alignment<F64>.new()
+  rows.add_row("r", [1.0, 2.0])
+  other = copy rows
+  rows.add_row("a", [1.0, 0.0 / 0.0])
+  expect rows.join(other, "r").items("a")[1].is_nan()
+  _ = rows.remove_row("r")
+  expect rows.join(rows, "a") fails :rows_differ(1)
 }
 
 test "a second row in common is refused, until one side gives it up" {
