@@ -12,6 +12,11 @@
 - **Should a NaN item match another NaN?** Items are compared by their own `==`, so it doesn't: NaN
   is refused as a blank, and in the common row of a join. Allowing those would take a comparison
   that the caller supplies.
+- **Will users drop rows by the thousand?** The spec only speaks of editing by hand, so `remove_row`
+  visits every row, and README.md shows a quick way around it. The alternative is a call that
+  removes many rows in one pass.
+- **Should `padded` refuse a huge span?** It has no limit, since any would be made up, so a span too
+  large for memory stops the caller's program. The alternative is a limit that the caller sets.
 
 ## Rules that must always hold
 1. Opening, closing or sliding never changes my rows' items or their order, and moves only the

@@ -61,6 +61,10 @@ column is a binary search of one row's runs, and a gap edit takes time in propor
 runs. On 20 rows of 5 million bases, with 100,000 runs in each, bench/main.stet takes under 1 µs to
 carry a position, about 0.15 ms for a gap edit, 15 ms for a cut, and 1.7 s to join two of them.
 
+`remove_row` visits every row. To drop many rows, add those that you're keeping to a new alignment,
+with `kept.add_row(name, rows.items(name), rows.gaps(name))`. Keeping half of 100,000 short rows
+takes 0.13 s that way, and 37 s by removing the others one at a time.
+
 ## What's proved
 
 Adding, removing and reading rows:
