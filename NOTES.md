@@ -1,22 +1,9 @@
 # Notes
 
 ## Open questions about the spec
-- **Does "cut out a range of columns" remove them, or copy them?** Both are offered. `cut` removes
-  the columns and returns them, and `slice` copies them. A cut isn't a gap edit, so it's the one
-  edit that takes items out of a row.
-- **In a join, what if both alignments have a gap at the same place in the common row?** Nothing
-  says that those columns correspond, so they're kept apart, with the first alignment's on the left.
-  Some tools overlay them, which is narrower but lines up items that nobody compared.
-- **What if two alignments have several rows in common?** They could disagree on how those line up,
-  so the join is refused until the others are removed from one side.
-- **Should a NaN item match another NaN?** Items are compared by their own `==`, so it doesn't: NaN
-  is refused as a blank, and in the common row of a join. Allowing those would take a comparison
-  that the caller supplies.
-- **Will users drop rows by the thousand?** The spec only speaks of editing by hand, so `remove_row`
-  visits every row, and README.md shows a quick way around it. The alternative is a call that
-  removes many rows in one pass.
-- **Should `padded` refuse a huge span?** It has no limit, since any would be made up, so a span too
-  large for memory stops the caller's program. The alternative is a limit that the caller sets.
+- **Can opening a gap in an empty group be too wide?** Its other arguments are checked, but the limit
+  is on what its rows require, and it has none. So any count that isn't negative succeeds. The
+  alternative is to refuse a count that would be too wide even for a row with no items.
 
 ## Rules that must always hold
 1. Opening, closing or sliding never changes my rows' items or their order, and moves only the
@@ -29,8 +16,20 @@
 6. A join keeps all that each alignment had lined up, and lines up nothing new except through an
    item of the common row.
 7. An edit that's refused changes nothing.
+8. A group edit keeps my group lined up: its items that shared a column still do, and any that was
+   left of another still is. It changes no row's items, and moves nothing outside the group.
+9. A group edit happens in all of its rows or, if it's refused, in none.
+10. Dropping blank columns loses no item, and every position and span carries just as it did before.
 
 ## Other rules
+- A cut removes columns, and a slice copies them. A cut isn't a gap edit, so it's the one edit that
+  takes items out of a row.
+- A join keeps apart the columns where the common row has gaps, with the first alignment's on the
+  left. It refuses a second row that's on both sides.
+- NaN matches nothing, so it's refused as a blank, and in the common row of a join.
+- Rows are removed one at a time.
+- Reading a row's cells has no limit on its span, so one that's too large for memory stops the
+  caller's program.
 - An empty span carries to an empty span, at the left edge of the item that has its position, or at
   the alignment's end if no item does.
 - Sliding an empty block moves nothing and returns 0, and a count of 0 opens or closes nothing.
@@ -41,5 +40,21 @@
 - If several arguments are bad, the `Problem` may name any one of them.
 - If `close_gap` runs past the edge, it names the first column that isn't there. If items are in its
   way, it names the column of the first.
-- Columns that are blank in every row stay until they're cut, and a join keeps them too.
+- Columns that are blank in every row stay until they're cut or dropped, and a join keeps them too.
 - A join's rows are the first alignment's and then the other's, each in their own order.
+- A group is a list of row names, in any order, and a name that's given twice counts once. An
+  unknown name refuses the call. An empty group's other arguments are checked, and an edit then
+  changes nothing.
+- Opening or closing a gap in a group changes each row as the one-row call would. An open grows the
+  alignment by what the neediest row requires. A close that has items in its way names the leftmost
+  such column in the whole group.
+- A group's block is its items in a span of columns, without the blank columns at the span's ends.
+  It slides as one, and stops at the edge or at the first other item of any of the group's rows, even
+  one that has nothing in the block. Other rows never stop it. A block with no items returns 0.
+- The columns that are blank in a group are listed as whole runs, from left to right. In an empty
+  group, that's all of them.
+- Dropping blank columns removes those in a span that are blank in every row, which is all of them if
+  there are no rows. It returns their runs, whole as far as they lie in the span, from left to right,
+  and numbered as before the call.
+- The group calls and dropping blank columns take time by the runs of gaps, and not by the columns
+  or the items.
