@@ -89,6 +89,15 @@ pub fn Grid.slide(edit self, row: Int, block: Span, distance: Int) -> Int? {
   moved
 }
 
+pub fn Grid.open_group_gap(edit self, group: [Int], column: Int, count: Int) -> Bool {
+  if column < 0 or column > @width or count < 0 { return false }
+  for row in 0..@rows.size {
+    if group.has(row) { _ = @open_gap(row, column, count) }
+  }
+
+  true
+}
+
 // Joins two grids whose first rows have the same items, by taking a column at a time.
 pub fn Grid.join(self, other: Grid) -> Grid {
   var joined = Grid { rows: List.filled(@rows.size + other.rows.size - 1, List<Int>()), width: 0 }

@@ -6,6 +6,7 @@ import ./grid { Grid, blank, cells_of }
 // In a row's shape, true is an item and false is a gap.
 type Shape = List<Bool> where it.size <= 12
 type RowIndex = Int where 0 <= it < 3
+type Group = List<RowIndex> where it.size <= 4
 
 // These reach a little outside what's allowed, so that refusals are compared too.
 type Index = Int where -1 <= it <= 10
@@ -16,6 +17,7 @@ type Step =
   | close_gap(RowIndex, Index, Count)
   | slide(RowIndex, Index, Count, Int)
   | cut(Index, Count)
+  | open_group_gap(Group, Index, Count)
 
 type Steps = List<Step> where it.size <= 30
 
@@ -136,6 +138,11 @@ fn take_step(edit rows: Alignment<Int>, edit model: Grid, step: Step) {
         expect rows.cut(columns) fails :bad_span(columns)
       }
     }
+    :open_group_gap(group, column, count) => if model.open_group_gap(group, column, count) {
+      rows.open_group_gap(names_of(group), column, count)
+    } else {
+      expect rows.open_group_gap(names_of(group), column, count) fails _
+    }
   }
 }
 
@@ -157,6 +164,8 @@ fn alignment_of(model: Grid) -> Alignment<Int> {
   for row, cells in model.rows { rows.add_padded("{row}", cells, blank) }
   rows
 }
+
+fn names_of(group: [Int]) -> List<Text> { group.map(row => "{row}") }
 
 fn expect_same(rows: Alignment<Int>, model: Grid) {
   expect rows.width == model.width

@@ -1,0 +1,86 @@
+// The gap edits that move several rows together.
+//
+// A *group* is a list of row names. Their order doesn't matter, and one that's given twice counts
+// once. Each edit looks at the whole group first, and only then makes the one-row edit in each row,
+// so that none of those can be refused or stop short.
+
+part of alignment
+
+// Opens a gap in each of a group's rows, as `open_gap` does. The alignment grows by as much as the
+// neediest of them requires.
+pub fn Alignment.open_group_gap(edit self, group: [Str], column: Int, count: Int = 1)
+    fails Problem {
+  spec before = old self
+  spec is_too_wide = any name in group { max(before.end_of(name), column) + count > max_width }
+
+  claim succeeds
+    == (before.has_all(group) and 0 <= column <= before.width and count >= 0 and not is_too_wide)
+  claim if fails problem {
+    match problem {
+      :no_such_row(bad) => group.has(bad) and not before.has(bad)
+      :no_such_column(bad) => bad == column and not (0 <= column <= before.width)
+      :negative_count(bad) => bad == count and count < 0
+      :too_wide => is_too_wide
+      else => false
+    }
+  }
+
+  claim if fails or group.is_empty() { identical(self, before) }
+  claim @names() == before.names()
+  claim @has_items_of(before) and @differs_only_among(group, before)
+  claim if succeeds {
+    every name in group { @has_moved(name, Span(column, before.width), count, before) }
+  }
+
+  claim if succeeds {
+    @width >= before.width
+      and (every name in group { @width >= max(before.end_of(name), column) + count })
+      and (@width == before.width
+        or any name in group { @width == max(before.end_of(name), column) + count })
+  }
+
+  members = @members(group)
+  check_run(column, count, @width)
+  for name in group {
+    if count > max_width - max(@row(name).layout.end(), column) { fail Problem.too_wide }
+  }
+
+  for name in members { @open_gap(name, column, count) }
+}
+
+// Returns each of a group's names once.
+fn Alignment.members(self, group: [Str]) -> Set<Str> fails Problem {
+  from group
+
+  for name in group {
+    if not @has(name) { fail Problem.no_such_row(name) }
+  }
+
+  Set.of(group)
+}
+
+// Each of the group's names is a row's.
+pub spec fn Alignment.has_all(self, group: [Str]) -> Bool {
+  every name in group { @has(name) }
+}
+
+// Every row outside the group has the same items in the same columns.
+pub spec fn Alignment.differs_only_among(self, group: [Str], before: Alignment<T>) -> Bool {
+  every other: Text {
+    group.has(other) or identical(@rows.get(other), before.rows.get(other))
+  }
+}
+
+// The items that a row had in some columns have moved by a distance, and its others haven't moved.
+pub spec fn Alignment.has_moved(
+  self,
+  name: Str,
+  columns: Span,
+  distance: Int,
+  before: Alignment<T>,
+) -> Bool {
+  every position in 0..before.size_of(name) {
+    was = before.where_is(name, position)
+    @where_is(name, position) == if columns.has(was) { was + distance } else { was }
+  }
+}

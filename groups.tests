@@ -1,0 +1,42 @@
+import ./alignment { Alignment, Span, max_width }
+import ./tests/helpers { aligned, picture, widest }
+
+test "a gap opens once in each of a group's rows, however they're listed" {
+  var rows = aligned("a=ACGT-- b=AC-TA- c=ACGTAC")
+  rows.open_group_gap(each("a b", "b a b").words().list(), 2, 2)
+  expect picture(rows) == "a=AC--GT- b=AC---TA c=ACGTAC-"
+}
+
+test "a group's gap is one column by default, and can follow the last column" {
+  var rows = aligned("a=AC- b=A--")
+  rows.open_group_gap(rows.names(), 0)
+  expect picture(rows) == "a=-AC b=-A-"
+  rows.open_group_gap(["a", "b"], 3, 2)
+  expect picture(rows) == "a=-AC-- b=-A---"
+}
+
+test "opening a gap in the empty group changes nothing" {
+  var rows = aligned("a=ACGT-- b=AC-TA- c=ACGTAC")
+  rows.open_group_gap([], 6, each(2, Int.max_value()))
+  expect picture(rows) == "a=ACGT-- b=AC-TA- c=ACGTAC"
+}
+
+test "a group's gap isn't opened if a name, the column or the count is bad" {
+  var rows = aligned("a=ACGT-- b=AC-TA- c=ACGTAC")
+  expect rows.open_group_gap(["a", "z"], 2, 2) fails :no_such_row("z")
+  group = each("a b", "").words().list()
+  column = each(-1, 7)
+  expect rows.open_group_gap(group, column) fails :no_such_column(column)
+  expect rows.open_group_gap(group, 2, -1) fails :negative_count(-1)
+  expect picture(rows) == "a=ACGT-- b=AC-TA- c=ACGTAC"
+}
+
+test "a gap that's too wide for one of a group's rows opens in none" {
+  var rows = widest()
+  expect rows.open_group_gap(["b", "a"], 1, each(1, Int.max_value())) fails :too_wide
+  expect rows.column_of("b", 1) == 1 and rows == widest()
+
+  // It only just fits in b, so it mustn't be counted twice.
+  rows.open_group_gap(["b", "b"], 1, max_width - 2)
+  expect rows.column_of("b", 1) == max_width - 1 and rows.width == max_width
+}
