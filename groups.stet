@@ -48,6 +48,47 @@ pub fn Alignment.open_group_gap(edit self, group: [Str], column: Int, count: Int
   for name in members { @open_gap(name, column, count) }
 }
 
+// Closes a gap in each of a group's rows, as `close_gap` does. If any of them has an item in those
+// columns, the refusal names the leftmost such column.
+pub fn Alignment.close_group_gap(edit self, group: [Str], column: Int, count: Int = 1)
+    fails Problem {
+  spec before = old self
+
+  claim succeeds
+    == (before.has_all(group)
+      and 0 <= column <= column + count <= before.width
+      and before.has_none_in(group, column, column + count))
+  claim if fails problem {
+    match problem {
+      :no_such_row(bad) => group.has(bad) and not before.has(bad)
+      :no_such_column(bad) => if 0 <= column <= before.width {
+        bad == before.width and column + count > bad
+      } else {
+        bad == column
+      }
+      :negative_count(bad) => bad == count and count < 0
+      :not_a_gap(bad) => column <= bad < column + count
+        and not before.is_blank(group, bad)
+        and before.has_none_in(group, column, bad)
+      else => false
+    }
+  }
+
+  claim if fails or group.is_empty() { identical(self, before) }
+  claim @names() == before.names()
+  claim @has_items_of(before) and @differs_only_among(group, before) and @width == before.width
+  claim if succeeds {
+    every name in group { @has_moved(name, Span(column, before.width), -count, before) }
+  }
+
+  members = @members(group)
+  check_run(column, count, @width)
+  if count > @width - column { fail Problem.no_such_column(@width) }
+  next_item = @blanks_around(group, column).end
+  if next_item < column + count { fail Problem.not_a_gap(next_item) }
+  for name in members { @close_gap(name, column, count) }
+}
+
 // Returns each of a group's names once.
 fn Alignment.members(self, group: [Str]) -> Set<Str> fails Problem {
   from group
@@ -59,9 +100,44 @@ fn Alignment.members(self, group: [Str]) -> Set<Str> fails Problem {
   Set.of(group)
 }
 
+// Returns the columns between a group's last item before a column and its next one, which may be in
+// that column. Where it has no such item, they reach to the edge.
+fn Alignment.blanks_around(self, group: [Str], column: Size) -> Span {
+  proved require @has_all(group), column <= @width
+  claim 0 <= result.start <= column <= result.end <= @width
+  claim @has_none_in(group, result.start, result.end)
+  claim result.start == 0 or not @is_blank(group, result.start - 1)
+  claim result.end == @width or not @is_blank(group, result.end)
+
+  var blanks = @all_columns()
+  for name in group {
+    placed = @rows[name].layout
+    next = placed.items_before(column)
+    if next > 0 {
+      blanks.start = max(blanks.start, placed.column_of(next - 1) + 1)
+    }
+
+    if next < placed.size { blanks.end = min(blanks.end, placed.column_of(next)) }
+  }
+
+  blanks
+}
+
 // Each of the group's names is a row's.
 pub spec fn Alignment.has_all(self, group: [Str]) -> Bool {
   every name in group { @has(name) }
+}
+
+// None of the group's rows has an item in the column.
+pub spec fn Alignment.is_blank(self, group: [Str], column: Int) -> Bool {
+  every name in group { @is_gap(name, column) }
+}
+
+// None of the group's rows has an item in the columns start..end.
+pub spec fn Alignment.has_none_in(self, group: [Str], start: Int, end: Int) -> Bool {
+  every name in group {
+    every position in 0..@size_of(name) { not (start <= @where_is(name, position) < end) }
+  }
 }
 
 // Every row outside the group has the same items in the same columns.

@@ -40,3 +40,38 @@ test "a gap that's too wide for one of a group's rows opens in none" {
   rows.open_group_gap(["b", "b"], 1, max_width - 2)
   expect rows.column_of("b", 1) == max_width - 1 and rows.width == max_width
 }
+
+test "a gap closes once in each of a group's rows, and the width stays" {
+  var rows = aligned("a=A--CG b=A-TCG c=ACTCG")
+  rows.close_group_gap(each("a b", "b a b").words().list(), 1)
+  expect picture(rows) == "a=A-CG- b=ATCG- c=ACTCG"
+}
+
+test "a close that's blocked names the group's leftmost item there, and closes no row" {
+  var rows = aligned("a=A--CG b=A-TCG c=ACTCG")
+  expect rows.close_group_gap(each("a b", "b a").words().list(), 1, each(2, 3)) fails :not_a_gap(2)
+  expect picture(rows) == "a=A--CG b=A-TCG c=ACTCG"
+}
+
+test "closing a gap in the empty group changes nothing" {
+  var rows = aligned("a=A--CG b=A-TCG")
+  rows.close_group_gap([], 0, 5)
+  expect picture(rows) == "a=A--CG b=A-TCG"
+}
+
+test "a group's gap isn't closed if a name, the column or the count is bad" {
+  var rows = aligned("a=A--C- b=A-T--")
+  expect rows.close_group_gap(["a", "z"], 1) fails :no_such_row("z")
+  group = each("a b", "").words().list()
+  column = each(-1, 6)
+  expect rows.close_group_gap(group, column) fails :no_such_column(column)
+  expect rows.close_group_gap(group, 1, -1) fails :negative_count(-1)
+  expect rows.close_group_gap(group, 4, each(2, Int.max_value())) fails :no_such_column(5)
+  expect picture(rows) == "a=A--C- b=A-T--"
+}
+
+test "a group's gap can be closed across 2^56 columns" {
+  var rows = widest()
+  rows.close_group_gap(["a", "b"], 2, max_width - 3)
+  expect picture(rows.slice(Span(0, 4))) == "a=A-C- b=AC--" and rows.width == max_width
+}

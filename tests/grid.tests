@@ -98,6 +98,24 @@ pub fn Grid.open_group_gap(edit self, group: [Int], column: Int, count: Int) -> 
   true
 }
 
+pub fn Grid.is_blank(self, group: [Int], column: Int) -> Bool {
+  group.all(row => @rows[row][column] == blank)
+}
+
+// This one fails if it's refused, to say which column was in the way.
+pub fn Grid.close_group_gap(edit self, group: [Int], column: Int, count: Int) fails Problem {
+  if column < 0 or column > @width { fail :no_such_column(column) }
+  if count < 0 { fail :negative_count(count) }
+  if column + count > @width { fail :no_such_column(@width) }
+  for closing in column..column + count {
+    if not @is_blank(group, closing) { fail :not_a_gap(closing) }
+  }
+
+  for row in 0..@rows.size {
+    if group.has(row) { _ = @close_gap(row, column, count) }
+  }
+}
+
 // Joins two grids whose first rows have the same items, by taking a column at a time.
 pub fn Grid.join(self, other: Grid) -> Grid {
   var joined = Grid { rows: List.filled(@rows.size + other.rows.size - 1, List<Int>()), width: 0 }

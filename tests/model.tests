@@ -18,6 +18,7 @@ type Step =
   | slide(RowIndex, Index, Count, Int)
   | cut(Index, Count)
   | open_group_gap(Group, Index, Count)
+  | close_group_gap(Group, Index, Count)
 
 type Steps = List<Step> where it.size <= 30
 
@@ -142,6 +143,14 @@ fn take_step(edit rows: Alignment<Int>, edit model: Grid, step: Step) {
       rows.open_group_gap(names_of(group), column, count)
     } else {
       expect rows.open_group_gap(names_of(group), column, count) fails _
+    }
+    :close_group_gap(group, column, count) => {
+      model.close_group_gap(group, column, count) catch problem {
+        expect rows.close_group_gap(names_of(group), column, count) fails problem
+        return
+      }
+
+      rows.close_group_gap(names_of(group), column, count)
     }
   }
 }
