@@ -89,6 +89,58 @@ pub fn Alignment.close_group_gap(edit self, group: [Str], column: Int, count: In
   for name in members { @close_gap(name, column, count) }
 }
 
+// Slides the items that a group has in some columns, all by the same distance, which is negative
+// for left. The block stops at the edge, or at the first other item of any of the group's rows,
+// even one that has nothing in the block. Returns the distance that it moved, or 0 if it has no
+// items.
+pub fn Alignment.slide_group(edit self, group: [Str], columns: Span, distance: Int) -> ignorable Int
+    fails Problem {
+  spec before = old self
+  spec is_empty = before.has_none_in(group, columns.start, columns.end)
+
+  claim succeeds == (before.has_all(group) and columns.is_within(before.width))
+  claim if fails problem {
+    match problem {
+      :no_such_row(bad) => group.has(bad) and not before.has(bad)
+      :bad_span(bad) => bad == columns and not columns.is_within(before.width)
+      else => false
+    }
+  }
+
+  claim if fails { identical(self, before) }
+  claim @names() == before.names()
+  claim @has_items_of(before) and @differs_only_among(group, before) and @width == before.width
+  claim if succeeds {
+    min(distance, 0) <= result <= max(distance, 0)
+      and every name in group { @has_moved(name, columns, result, before) }
+  }
+
+  // It only stops short if one more step would put a column of the block on something in its way.
+  claim if succeeds and not is_empty and result != distance {
+    any column in columns.start..columns.end {
+      not before.is_blank(group, column)
+        and before.is_in_the_way(
+          group,
+          columns,
+          column + result + if distance > 0 { 1 } else { -1 },
+        )
+    }
+  }
+
+  claim if succeeds and is_empty { result == 0 and identical(self, before) }
+
+  members = @members(group)
+  columns.check_within(@width)
+
+  // The block is whatever lies between these two runs of blanks, and they're the room that it has.
+  left = @blanks_around(group, columns.start)
+  right = @blanks_around(group, columns.end)
+  if left.end >= columns.end { return 0 }
+  moved = distance.clamp(left.start - left.end, right.end - right.start)
+  for name in members { @slide(name, @positions_in(name, columns), moved) }
+  moved
+}
+
 // Returns each of a group's names once.
 fn Alignment.members(self, group: [Str]) -> Set<Str> fails Problem {
   from group
@@ -138,6 +190,11 @@ pub spec fn Alignment.has_none_in(self, group: [Str], start: Int, end: Int) -> B
   every name in group {
     every position in 0..@size_of(name) { not (start <= @where_is(name, position) < end) }
   }
+}
+
+// The column is past an edge, or has an item of the group that isn't in the block's columns.
+spec fn Alignment.is_in_the_way(self, group: [Str], block: Span, column: Int) -> Bool {
+  not (0 <= column < @width) or not (block.has(column) or @is_blank(group, column))
 }
 
 // Every row outside the group has the same items in the same columns.

@@ -75,3 +75,52 @@ test "a group's gap can be closed across 2^56 columns" {
   rows.close_group_gap(["a", "b"], 2, max_width - 3)
   expect picture(rows.slice(Span(0, 4))) == "a=A-C- b=AC--" and rows.width == max_width
 }
+
+test "a group's block slides as one, and other rows don't stop it" {
+  var rows = aligned("a=AC---G b=AC--TG c=ATTCTG")
+  group = each("a b", "b a b").words().list()
+  expect rows.slide_group(group, Span(1, 2), each(9, Int.max_value())) == 2
+  expect picture(rows) == "a=A--C-G b=A--CTG c=ATTCTG"
+  expect rows.slide_group(group, Span(3, 4), -2) == -2
+  expect picture(rows) == "a=AC---G b=AC--TG c=ATTCTG"
+}
+
+test "a row of the group stops a slide even if it has nothing in the block" {
+  var rows = aligned("a=AC---G b=A--T-G")
+  expect rows.slide_group(["a", "b"], Span(1, 2), 3) == 1
+  expect picture(rows) == "a=A-C--G b=A--T-G"
+
+  rows = aligned("a=AC---G b=A--T-G")
+  expect rows.slide_group(["a"], Span(1, 2), 3) == 3
+  expect picture(rows) == "a=A---CG b=A--T-G"
+}
+
+test "blank columns at a span's ends aren't part of the block" {
+  var rows = aligned("a=--AC-- b=---C--")
+  expect rows.slide_group(["a", "b"], Span(0, 6), each(-9, Int.min_value())) == -2
+  expect picture(rows) == "a=AC---- b=-C----"
+  expect rows.slide_group(["a", "b"], Span(0, 6), 9) == 4
+  expect picture(rows) == "a=----AC b=-----C"
+}
+
+test "a group's block with no items goes nowhere" {
+  var rows = aligned("a=--AC-- b=---C--")
+  distance = each(Int.min_value(), -1, 1, Int.max_value())
+  expect rows.slide_group(["a", "b"], each(Span(0, 2), Span(3, 3), Span(4, 6)), distance) == 0
+  expect rows.slide_group([], Span(0, 6), distance) == 0
+  expect picture(rows) == "a=--AC-- b=---C--"
+}
+
+test "a group's slide is refused if a name or the span is bad" {
+  var rows = aligned("a=--AC-- b=---C--")
+  expect rows.slide_group(["a", "z"], Span(0, 6), 1) fails :no_such_row("z")
+  columns = each(Span(0, 7), Span(-1, 3), Span(3, 2))
+  expect rows.slide_group(each("a b", "").words().list(), columns, 1) fails :bad_span(columns)
+  expect picture(rows) == "a=--AC-- b=---C--"
+}
+
+test "a group's block can slide across 2^56 columns" {
+  var rows = widest()
+  expect rows.slide_group(["a", "b"], Span(0, 2), Int.max_value()) == max_width - 3
+  expect picture(rows.slice(Span(max_width - 4, max_width))) == "a=-A-C b=-AC-"
+}

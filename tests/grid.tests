@@ -116,6 +116,31 @@ pub fn Grid.close_group_gap(edit self, group: [Int], column: Int, count: Int) fa
   }
 }
 
+// Moves the block one column at a time, for as long as the column ahead of it is blank in the
+// group.
+pub fn Grid.slide_group(edit self, group: [Int], columns: Span, distance: Int) -> Int? {
+  if not (0 <= columns.start <= columns.end <= @width) { return none }
+  block = List
+    .filled_by(@width, column => column)
+    .filter(column => columns.start <= column < columns.end and not @is_blank(group, column))
+  var moved = 0
+  while moved != distance and not block.is_empty() {
+    first = block[0] + moved
+    last = block[block.size - 1] + moved
+    (ahead, behind) = if distance > 0 { (last + 1, first) } else { (first - 1, last) }
+    if not (0 <= ahead < @width and @is_blank(group, ahead)) { break }
+    for row, edit cells in @rows {
+      if not group.has(row) { continue }
+      cells.remove(ahead)
+      cells.insert(behind, blank)
+    }
+
+    moved += distance.sign()
+  }
+
+  moved
+}
+
 // Joins two grids whose first rows have the same items, by taking a column at a time.
 pub fn Grid.join(self, other: Grid) -> Grid {
   var joined = Grid { rows: List.filled(@rows.size + other.rows.size - 1, List<Int>()), width: 0 }

@@ -19,6 +19,7 @@ type Step =
   | cut(Index, Count)
   | open_group_gap(Group, Index, Count)
   | close_group_gap(Group, Index, Count)
+  | slide_group(Group, Index, Count, Int)
 
 type Steps = List<Step> where it.size <= 30
 
@@ -100,6 +101,34 @@ test "every short list of gaps is placed or refused as in a plain grid" {
   }
 }
 
+// Generated rows seldom leave a whole group room to move, so this tries every small case.
+test "every slide of two short rows agrees with a plain grid" {
+  for_each_short_grid((model, columns) => {
+    for distance in [-9, -1, 1, 9] {
+      expect_same_step(
+        model,
+        :slide_group([0, 1], columns.start, columns.end - columns.start, distance),
+      )
+    }
+  })
+}
+
+// Visits every span of every grid that has two rows and four columns.
+fn for_each_short_grid<E>(visit: fn(Grid, Span) fails E) fails E {
+  for bits in 0..256 {
+    model = grid_of([0, 4].map(first => List.filled_by(4, at => ((bits >> (first + at)) & 1) == 1)))
+    for end in 0..=4 {
+      for start in 0..=end { visit(model, Span(start, end)) }
+    }
+  }
+}
+
+fn expect_same_step(take model: Grid, step: Step) {
+  var rows = alignment_of(model)
+  take_step(edit rows, edit model, step)
+  expect_same(rows, model)
+}
+
 fn expect_same_row(items: [Int], gaps: [Span]) {
   var rows = Alignment<Int>.new()
   cells = cells_of(items, gaps) catch problem {
@@ -151,6 +180,14 @@ fn take_step(edit rows: Alignment<Int>, edit model: Grid, step: Step) {
       }
 
       rows.close_group_gap(names_of(group), column, count)
+    }
+    :slide_group(group, start, size, distance) => {
+      columns = Span(start, start + size)
+      if model.slide_group(group, columns, distance) is some(moved) {
+        expect rows.slide_group(names_of(group), columns, distance) == moved
+      } else {
+        expect rows.slide_group(names_of(group), columns, distance) fails :bad_span(columns)
+      }
     }
   }
 }
