@@ -10,7 +10,7 @@ must only panic explicitly
 import ./layout { Layout }
 import ./merging { Merged, merge }
 
-part editing, groups, columns, joining, proofs/lemmas
+part editing, groups, columns, blanks, joining, proofs/lemmas
 
 // The most columns that an alignment can have, which is also the size of the largest List.
 pub const max_width = layout.max_width
@@ -234,29 +234,12 @@ pub fn Alignment.gaps(self, name: Str) -> List<Span> fails Problem {
     every column in 0..@width { covers(result, column) == @is_gap(name, column) }
   }
 
-  // Each run is whole, since none is empty and no two touch.
-  claim if succeeds {
-    every index, gap in result {
-      (result.get(index - 1)?.end else -1) < gap.start < gap.end <= @width
-    }
-  }
-
+  claim if succeeds { are_whole_runs(result, @width) }
   claim if succeeds {
     can_go_among(result, @size_of(name)) and @size_of(name) + total_size(result) == @width
   }
 
-  row = @row(name)
-  var gaps = List<Span>()
-  row.layout.each_gap((start, end) => {
-    invariant are_first_runs(gaps, row.layout)
-
-    gaps.push(Span(start, end))
-  })
-
-  prove gaps.size == row.layout.run_count()
-  if row.layout.end() < @width { gaps.push(Span(row.layout.end(), @width)) }
-  proof lists_every_gap(gaps, row.layout, @width)
-  gaps
+  gaps_in(@row(name).layout, @width)
 }
 
 // Returns the column that holds the item at a position.
@@ -477,6 +460,26 @@ fn Row.positions_in(self, columns: Span) -> Span {
   Span(@layout.items_before(columns.start), @layout.items_before(columns.end))
 }
 
+// Returns a layout's runs of gaps, including any that's left at the end of `width` columns.
+fn gaps_in(placed: Layout, width: Size) -> List<Span> {
+  proved require placed.fits(width)
+  claim every column in 0..width { covers(result, column) == placed.is_gap(column) }
+  claim are_whole_runs(result, width)
+  claim can_go_among(result, placed.size) and placed.size + total_size(result) == width
+
+  var gaps = List<Span>()
+  placed.each_gap((start, end) => {
+    invariant are_first_runs(gaps, placed)
+
+    gaps.push(Span(start, end))
+  })
+
+  prove gaps.size == placed.run_count()
+  if placed.end() < width { gaps.push(Span(placed.end(), width)) }
+  proof lists_every_gap(gaps, placed, width)
+  gaps
+}
+
 // Other claims are written in terms of these two, so each has its own to hold its meaning.
 
 pub fn Span.has(self, index: Int) -> Bool {
@@ -511,6 +514,14 @@ pub spec fn total_size(spans: [Span]) -> Int { spans.sum(span => span.end - span
 // One of the spans has the column.
 pub spec fn covers(spans: [Span], column: Int) -> Bool {
   any span in spans { span.start <= column < span.end }
+}
+
+// The runs go from left to right within the width. Each is whole, since none is empty and no two
+// touch.
+pub spec fn are_whole_runs(runs: [Span], width: Int) -> Bool {
+  every index, run in runs {
+    (runs.get(index - 1)?.end else -1) < run.start < run.end <= width
+  }
 }
 
 // These can be the gaps of a row of `size` items. They may be empty, and may touch.

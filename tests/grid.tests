@@ -141,6 +141,21 @@ pub fn Grid.slide_group(edit self, group: [Int], columns: Span, distance: Int) -
   moved
 }
 
+// Looks at each column of the span in turn.
+pub fn Grid.blank_columns(self, group: [Int], columns: Span) -> List<Span> {
+  var runs = List<Span>()
+  for column in columns.start..columns.end {
+    if not @is_blank(group, column) { continue }
+    if runs.last()?.end == column {
+      runs[runs.size - 1].end += 1
+    } else {
+      runs.push(Span(column, column + 1))
+    }
+  }
+
+  runs
+}
+
 // Joins two grids whose first rows have the same items, by taking a column at a time.
 pub fn Grid.join(self, other: Grid) -> Grid {
   var joined = Grid { rows: List.filled(@rows.size + other.rows.size - 1, List<Int>()), width: 0 }

@@ -71,6 +71,12 @@ test "rows come and go as in a plain grid" (steps: RowSteps) {
   }
 }
 
+test "a group's blank columns agree with a plain grid" (shapes: [Shape; 3], group: Group) {
+  model = grid_of(shapes)
+  expect alignment_of(model).blank_columns(names_of(group))
+    == model.blank_columns(group, Span(0, model.width))
+}
+
 test "a join agrees with a plain grid" (left: [Shape; 3], right: [Shape; 3]) {
   first = grid_of(left)
   var second = grid_of(right)
