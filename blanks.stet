@@ -1,4 +1,4 @@
-// The calls that find columns with no items in them.
+// The calls that find columns with no items in them, and drop them.
 //
 // They lay the rows over each other, to make one layout that has an item in every column where any
 // of the rows has one. Its gaps are the blank columns.
@@ -24,6 +24,51 @@ pub fn Alignment.blank_columns(self, group: [Str]) -> List<Span> fails Problem {
   gaps_in(overlay(blocks), @width)
 }
 
+// Removes the columns of a span that are blank in every row. Returns their runs from left to right,
+// numbered as they were before the call.
+pub fn Alignment.drop_blank_columns(edit self, columns: Span) -> ignorable List<Span>
+    fails Problem {
+  spec before = old self
+
+  claim terminates
+  claim succeeds == columns.is_within(before.width)
+  claim succeeds or fails :bad_span(columns)
+  claim if fails { identical(self, before) }
+  claim @names() == before.names() and @has_items_of(before)
+  claim if succeeds {
+    every column in 0..before.width {
+      covers(result, column)
+        == (columns.has(column) and every name, _ in before.rows { before.is_gap(name, column) })
+    }
+  }
+
+  claim if succeeds {
+    are_whole_runs(result, before.width) and @width == before.width - total_size(result)
+  }
+
+  claim if succeeds {
+    every name, row in before.rows {
+      every position in 0..row.items.size {
+        was = before.where_is(name, position)
+        @where_is(name, position) == was - size_before(result, was)
+      }
+    }
+  }
+
+  claim @lines_up_as(before)
+
+  columns.check_within(@width)
+
+  // The columns outside the span are kept just as if they had items.
+  var blocks: List<Span> = [Span(0, columns.start), Span(columns.end, @width)]
+  for _, row in @rows { add_blocks(edit blocks, row.layout) }
+  kept = overlay(blocks)
+  dropped = gaps_in(kept, @width)
+  for _, edit row in @rows { row.layout = row.layout.gather(kept) }
+  @width = kept.size
+  dropped
+}
+
 // Adds the columns of each block of items that has no gaps inside it.
 fn add_blocks(edit blocks: List<Span>, placed: Layout) {
   var position: Size = 0
@@ -47,4 +92,9 @@ fn overlay(take blocks: List<Span>) -> Layout {
   }
 
   filled
+}
+
+// The number of columns in those of the runs that are to the left of a column.
+pub spec fn size_before(runs: [Span], column: Int) -> Int {
+  runs.sum(run => if run.end <= column { run.end - run.start } else { 0 })
 }

@@ -157,6 +157,28 @@ pub fn Layout.spread(self, map: Layout) -> Layout {
   moved
 }
 
+// The reverse of `spread`. Returns this layout without the columns where `map` has gaps, none of
+// which may hold an item here.
+pub fn Layout.gather(self, map: Layout) -> Layout {
+  proved require every position in 0..@size { not map.is_gap(@column(position)) }
+  claim result.size == @size and result.fits(map.size)
+  claim every position in 0..@size { map.column(result.column(position)) == @column(position) }
+
+  var moved = Layout.solid(0)
+  while moved.size < @size {
+    invariant moved.fits(map.size)
+    invariant every position in 0..moved.size {
+      map.column(moved.column(position)) == @column(position)
+    }
+
+    decreases @size - moved.size
+
+    moved.push(map.items_before(@column_of(moved.size)), @block_size(moved.size))
+  }
+
+  moved
+}
+
 // Moves the items from a position on, by making the gap before them longer or shorter.
 pub fn Layout.shift_from(edit self, first: Size, distance: Int) {
   proved require first <= @size

@@ -156,6 +156,13 @@ pub fn Grid.blank_columns(self, group: [Int], columns: Span) -> List<Span> {
   runs
 }
 
+pub fn Grid.drop_blank_columns(edit self, columns: Span) -> List<Span>? {
+  if not (0 <= columns.start <= columns.end <= @width) { return none }
+  runs = @blank_columns(List.filled_by(@rows.size, row => row), columns)
+  for run in runs.reversed() { _ = @cut(run) }
+  runs
+}
+
 // Joins two grids whose first rows have the same items, by taking a column at a time.
 pub fn Grid.join(self, other: Grid) -> Grid {
   var joined = Grid { rows: List.filled(@rows.size + other.rows.size - 1, List<Int>()), width: 0 }

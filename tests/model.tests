@@ -20,6 +20,7 @@ type Step =
   | open_group_gap(Group, Index, Count)
   | close_group_gap(Group, Index, Count)
   | slide_group(Group, Index, Count, Int)
+  | drop_blank_columns(Index, Index)
 
 type Steps = List<Step> where it.size <= 30
 
@@ -119,6 +120,16 @@ test "every slide of two short rows agrees with a plain grid" {
   })
 }
 
+test "every drop from two short rows agrees with a plain grid, and changes no carry" {
+  for_each_short_grid((model, columns) => {
+    expect_same_step(model, :drop_blank_columns(columns.start, columns.end))
+
+    var rows = alignment_of(model)
+    rows.drop_blank_columns(columns)
+    expect_same_carries(rows, model)
+  })
+}
+
 // Visits every span of every grid that has two rows and four columns.
 fn for_each_short_grid<E>(visit: fn(Grid, Span) fails E) fails E {
   for bits in 0..256 {
@@ -193,6 +204,14 @@ fn take_step(edit rows: Alignment<Int>, edit model: Grid, step: Step) {
         expect rows.slide_group(names_of(group), columns, distance) == moved
       } else {
         expect rows.slide_group(names_of(group), columns, distance) fails :bad_span(columns)
+      }
+    }
+    :drop_blank_columns(start, end) => {
+      columns = Span(start, end)
+      if model.drop_blank_columns(columns) is some(runs) {
+        expect rows.drop_blank_columns(columns) == runs
+      } else {
+        expect rows.drop_blank_columns(columns) fails :bad_span(columns)
       }
     }
   }
