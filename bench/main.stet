@@ -61,4 +61,22 @@ fn main() {
 
   time("join", 1, () => rows.join(other, "reference").width)
   time("cut", 10, () => rows.cut(Span(1000, 2000)).width)
+
+  group = rows.names()
+  time("group open and close", 100, () => {
+    column = rng.below(rows.width)
+    rows.open_group_gap(group, column, 3)
+    rows.close_group_gap(group, column, 3)
+    column
+  })
+
+  // This gap gives the block somewhere to go.
+  rows.open_group_gap(group, 1000, 100)
+  time("slide_group", 100, () => rows.slide_group(group, Span(1000, 2000), -1))
+  time("blank_columns", 10, () => rows.blank_columns(group).size)
+
+  // These rows all have the same gaps, so each of their runs is dropped.
+  var family = Alignment<u8>.new()
+  for name in group { family.add_row(name, rows.items("a1"), rows.gaps("a1")) }
+  time("drop_blank_columns", 1, () => family.drop_blank_columns(family.all_columns()).size)
 }
