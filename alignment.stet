@@ -466,6 +466,9 @@ fn gaps_in(placed: Layout, width: Size) -> List<Span> {
   claim every column in 0..width { covers(result, column) == placed.is_gap(column) }
   claim are_whole_runs(result, width)
   claim can_go_among(result, placed.size) and placed.size + total_size(result) == width
+  claim every position in 0..placed.size {
+    placed.column(position) == position + size_before(result, placed.column(position))
+  }
 
   var gaps = List<Span>()
   placed.each_gap((start, end) => {

@@ -19,9 +19,19 @@ pub fn Alignment.blank_columns(self, group: [Str]) -> List<Span> fails Problem {
 
   claim if succeeds { are_whole_runs(result, @width) }
 
+  members = @members(group)
   var blocks = List<Span>()
-  for name in @members(group) { add_blocks(edit blocks, @rows[name].layout) }
-  gaps_in(overlay(blocks), @width)
+  for name in members {
+    invariant are_within(blocks, @width)
+    invariant every column in 0..@width {
+      covers(blocks, column)
+        == any done in group { not _rest.has(done) and not @is_gap(done, column) }
+    }
+
+    add_blocks(edit blocks, @rows[name].layout)
+  }
+
+  gaps_in(overlay(blocks, @width), @width)
 }
 
 // Removes the columns of a span that are blank in every row. Returns their runs from left to right,
@@ -61,8 +71,18 @@ pub fn Alignment.drop_blank_columns(edit self, columns: Span) -> ignorable List<
 
   // The columns outside the span are kept just as if they had items.
   var blocks: List<Span> = [Span(0, columns.start), Span(columns.end, @width)]
-  for _, row in @rows { add_blocks(edit blocks, row.layout) }
-  kept = overlay(blocks)
+  for _, row in @rows {
+    invariant are_within(blocks, @width)
+    invariant every column in 0..@width {
+      covers(blocks, column)
+        == (not columns.has(column)
+          or any name, done in @rows { not _rest.has(name) and not done.layout.is_gap(column) })
+    }
+
+    add_blocks(edit blocks, row.layout)
+  }
+
+  kept = overlay(blocks, @width)
   dropped = gaps_in(kept, @width)
   for _, edit row in @rows { row.layout = row.layout.gather(kept) }
   @width = kept.size
@@ -71,22 +91,51 @@ pub fn Alignment.drop_blank_columns(edit self, columns: Span) -> ignorable List<
 
 // Adds the columns of each block of items that has no gaps inside it.
 fn add_blocks(edit blocks: List<Span>, placed: Layout) {
+  claim every column in 0..max_width {
+    covers(blocks, column) == (covers(old blocks, column) or not placed.is_gap(column))
+  }
+
+  claim every block in blocks { (old blocks).has(block) or block.is_within(placed.end()) }
+
   var position: Size = 0
   while position < placed.size {
+    invariant position <= placed.size
+    invariant every done in 0..max_width {
+      covers(blocks, done)
+        == (covers(old blocks, done)
+          or (done < placed.gap_start(position) and not placed.is_gap(done)))
+    }
+
+    invariant every block in blocks { (old blocks).has(block) or block.is_within(placed.end()) }
     decreases placed.size - position
 
     column = placed.column_of(position)
     count = placed.block_size(position)
+    prove every inside in column..column + count { not placed.is_gap(inside) } by {
+      prove placed.column(position + inside - column) == inside
+    }
+
     blocks.push(Span(column, column + count))
     position += count
   }
 }
 
 // Returns a layout with an item in each column that any of the blocks has. They may overlap.
-fn overlay(take blocks: List<Span>) -> Layout {
+fn overlay(take blocks: List<Span>, width: Size) -> Layout {
+  proved require are_within(blocks, width)
+  claim result.fits(width)
+  claim every column in 0..width { result.is_gap(column) == not covers(old blocks, column) }
+
   blocks.sort_by_int(block => block.start)
   var filled = Layout.solid(0)
-  for block in blocks {
+  for index, block in blocks {
+    invariant filled.fits(width)
+    invariant every column in 0..width {
+      filled.is_gap(column) == not covers(blocks[..index], column)
+    }
+
+    invariant filled.end() == 0 or any done in blocks[..index] { done.end == filled.end() }
+
     start = max(block.start, filled.end())
     if start < block.end { filled.push(start, block.end - start) }
   }
@@ -97,4 +146,8 @@ fn overlay(take blocks: List<Span>) -> Layout {
 // The number of columns in those of the runs that are to the left of a column.
 pub spec fn size_before(runs: [Span], column: Int) -> Int {
   runs.sum(run => if run.end <= column { run.end - run.start } else { 0 })
+}
+
+spec fn are_within(blocks: [Span], width: Int) -> Bool {
+  every block in blocks { 0 <= block.start <= block.end <= width }
 }

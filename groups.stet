@@ -45,7 +45,20 @@ pub fn Alignment.open_group_gap(edit self, group: [Str], column: Int, count: Int
     if count > max_width - max(@row(name).layout.end(), column) { fail Problem.too_wide }
   }
 
-  for name in members { @open_gap(name, column, count) }
+  for name in members {
+    invariant @names() == before.names() and @has_items_of(before)
+    invariant if group.is_empty() { identical(self, before) }
+    invariant @is_partway(group, _rest, Span(column, before.width), count, before)
+    invariant @width >= before.width
+    invariant every done in group {
+      _rest.has(done) or @width >= max(before.end_of(done), column) + count
+    }
+
+    invariant @width == before.width
+      or any done in group { @width == max(before.end_of(done), column) + count }
+
+    @open_gap(name, column, count)
+  }
 }
 
 // Closes a gap in each of a group's rows, as `close_gap` does. If any of them has an item in those
@@ -86,7 +99,13 @@ pub fn Alignment.close_group_gap(edit self, group: [Str], column: Int, count: In
   if count > @width - column { fail Problem.no_such_column(@width) }
   next_item = @blanks_around(group, column).end
   if next_item < column + count { fail Problem.not_a_gap(next_item) }
-  for name in members { @close_gap(name, column, count) }
+  for name in members {
+    invariant @names() == before.names() and @has_items_of(before) and @width == before.width
+    invariant if group.is_empty() { identical(self, before) }
+    invariant @is_partway(group, _rest, Span(column, before.width), -count, before)
+
+    @close_gap(name, column, count)
+  }
 }
 
 // Slides the items that a group has in some columns, all by the same distance, which is negative
@@ -137,13 +156,27 @@ pub fn Alignment.slide_group(edit self, group: [Str], columns: Span, distance: I
   right = @blanks_around(group, columns.end)
   if left.end >= columns.end { return 0 }
   moved = distance.clamp(left.start - left.end, right.end - right.start)
-  for name in members { @slide(name, @positions_in(name, columns), moved) }
+  for name in members {
+    invariant @names() == before.names() and @has_items_of(before) and @width == before.width
+    invariant @is_partway(group, _rest, columns, moved, before)
+
+    @slide(name, @positions_in(name, columns), moved)
+  }
+
   moved
 }
 
 // Returns each of a group's names once.
 fn Alignment.members(self, group: [Str]) -> Set<Str> fails Problem {
   from group
+  claim succeeds == @has_all(group)
+  claim if fails problem {
+    problem is :no_such_row(bad) and group.has(bad) and not @has(bad)
+  }
+
+  claim if succeeds {
+    every name: Str { result.has(name) == group.has(name) }
+  }
 
   for name in group {
     if not @has(name) { fail Problem.no_such_row(name) }
@@ -215,5 +248,23 @@ pub spec fn Alignment.has_moved(
   every position in 0..before.size_of(name) {
     was = before.where_is(name, position)
     @where_is(name, position) == if columns.has(was) { was + distance } else { was }
+  }
+}
+
+// The group's rows have moved, except for those that are waiting, and no other row has.
+spec fn Alignment.is_partway(
+  self,
+  group: [Str],
+  waiting: SpecSet<Str>,
+  columns: Span,
+  distance: Int,
+  before: Alignment<T>,
+) -> Bool {
+  every name: Text {
+    if group.has(name) and not waiting.has(name) {
+      @has_moved(name, columns, distance, before)
+    } else {
+      identical(@rows.get(name), before.rows.get(name))
+    }
   }
 }

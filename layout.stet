@@ -173,7 +173,10 @@ pub fn Layout.gather(self, map: Layout) -> Layout {
 
     decreases @size - moved.size
 
-    moved.push(map.items_before(@column_of(moved.size)), @block_size(moved.size))
+    column = @column_of(moved.size)
+    target = map.items_before(column)
+    prove target < map.size and map.column(target) == column
+    moved.push(target, min(@block_size(moved.size), map.block_size(target)))
   }
 
   moved

@@ -32,6 +32,17 @@ proof fn adds_up_runs(gaps: [Span], placed: Layout, width: Size, count: Int) {
   if count > 0 { adds_up_runs(gaps, placed, width, count - 1) }
 }
 
+// The first `count` runs hold all the gaps before an item, unless they end too soon.
+proof fn adds_up_runs_before(gaps: [Span], placed: Layout, width: Size, position: Int, count: Int) {
+  require are_runs(gaps, placed, width), 0 <= position < placed.size, 0 <= count <= gaps.size
+  claim size_before(gaps[..count], placed.column(position))
+    == min(placed.run_total(min(count, placed.run_count())), placed.column(position) - position)
+
+  if count > 0 {
+    adds_up_runs_before(gaps, placed, width, position, count - 1)
+  }
+}
+
 proof fn lists_every_gap(gaps: [Span], placed: Layout, width: Size) {
   require are_runs(gaps, placed, width)
   claim every column in 0..width { covers(gaps, column) == placed.is_gap(column) } by {
@@ -47,6 +58,11 @@ proof fn lists_every_gap(gaps: [Span], placed: Layout, width: Size) {
   }
 
   claim placed.size + total_size(gaps) == width
+  claim every position in 0..placed.size {
+    placed.column(position) == position + size_before(gaps, placed.column(position))
+  } by {
+    adds_up_runs_before(gaps, placed, width, position, gaps.size)
+  }
 }
 
 // `==` goes by what can be read of two alignments, and not by the edits that made them.
