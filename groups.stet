@@ -28,6 +28,7 @@ pub fn Alignment.open_group_gap(edit self, group: [Str], column: Int, count: Int
   claim if fails or group.is_empty() { identical(self, before) }
   claim @names() == before.names()
   claim @has_items_of(before) and @differs_only_among(group, before)
+  claim @keeps_group_lined_up(group, before)
   claim if succeeds {
     every name in group { @has_moved(name, Span(column, before.width), count, before) }
   }
@@ -90,6 +91,7 @@ pub fn Alignment.close_group_gap(edit self, group: [Str], column: Int, count: In
   claim if fails or group.is_empty() { identical(self, before) }
   claim @names() == before.names()
   claim @has_items_of(before) and @differs_only_among(group, before) and @width == before.width
+  claim @keeps_group_lined_up(group, before)
   claim if succeeds {
     every name in group { @has_moved(name, Span(column, before.width), -count, before) }
   }
@@ -129,6 +131,7 @@ pub fn Alignment.slide_group(edit self, group: [Str], columns: Span, distance: I
   claim if fails { identical(self, before) }
   claim @names() == before.names()
   claim @has_items_of(before) and @differs_only_among(group, before) and @width == before.width
+  claim @keeps_group_lined_up(group, before)
   claim if succeeds {
     min(distance, 0) <= result <= max(distance, 0)
       and every name in group { @has_moved(name, columns, result, before) }
@@ -234,6 +237,20 @@ spec fn Alignment.is_in_the_way(self, group: [Str], block: Span, column: Int) ->
 pub spec fn Alignment.differs_only_among(self, group: [Str], before: Alignment<T>) -> Bool {
   every other: Text {
     group.has(other) or identical(@rows.get(other), before.rows.get(other))
+  }
+}
+
+// Of any two of the group's items, the same one is to the left as before, or they share a column in
+// both.
+pub spec fn Alignment.keeps_group_lined_up(self, group: [Str], before: Alignment<T>) -> Bool {
+  every a in group {
+    every b in group {
+      every p in 0..before.size_of(a) {
+        every q in 0..before.size_of(b) {
+          (@where_is(a, p) < @where_is(b, q)) == (before.where_is(a, p) < before.where_is(b, q))
+        }
+      }
+    }
   }
 }
 

@@ -1,7 +1,7 @@
 // Laws about several calls, which say what must never happen to a user. This file is only here for
 // its proofs, and the package's users can't import it.
 
-import ./alignment { Alignment, Span, equals_by_looks, gaps_place_items }
+import ./alignment { Alignment, Place, Span, equals_by_looks, gaps_place_items }
 
 pub type GapEdit = open(Text, Int, Int) | close(Text, Int, Int) | slide(Text, Span, Int)
 
@@ -14,6 +14,27 @@ pub fn edit_gaps(edit rows: Alignment<Int>, edits: [GapEdit]) {
       :open(name, column, count) => rows.open_gap(name, column, count) catch _ {}
       :close(name, column, count) => rows.close_gap(name, column, count) catch _ {}
       :slide(name, block, distance) => _ = rows.slide(name, block, distance) catch _ { continue }
+    }
+  }
+}
+
+pub type GroupEdit = open(Int, Int) | close(Int, Int) | slide(Span, Int)
+
+// No series of a group's edits spoils how it's lined up, changes a row's items or moves anything
+// outside it, whichever of them are refused.
+pub fn edit_group(edit rows: Alignment<Int>, group: [Str], edits: [GroupEdit]) {
+  claim rows.keeps_group_lined_up(group, old rows)
+  claim rows.has_items_of(old rows) and rows.differs_only_among(group, old rows)
+
+  for step in edits {
+    invariant rows.keeps_group_lined_up(group, old rows) and rows.has_items_of(old rows)
+
+    match step {
+      :open(column, count) => rows.open_group_gap(group, column, count) catch _ {}
+      :close(column, count) => rows.close_group_gap(group, column, count) catch _ {}
+      :slide(columns, distance) => _ = rows.slide_group(group, columns, distance) catch _ {
+        continue
+      }
     }
   }
 }
@@ -69,6 +90,44 @@ pub fn cut_columns(edit rows: Alignment<Int>, columns: Span) -> Alignment<Int> {
   }
 
   rows.cut(columns)
+}
+
+// Dropping blank columns doesn't change where any position carries to.
+pub fn drop_then_carry(
+  edit rows: Alignment<Int>,
+  columns: Span,
+  source: Str,
+  position: Int,
+  target: Str,
+) -> Place {
+  claim succeeds
+    == (0 <= columns.start <= columns.end <= (old rows).width
+      and (old rows).has(source)
+      and (old rows).has(target)
+      and 0 <= position < (old rows).size_of(source))
+  claim if succeeds { result == (old rows).carry(source, position, target) }
+
+  rows.drop_blank_columns(columns)
+  rows.carry(source, position, target)
+}
+
+// Nor does it change where any span carries to, even an empty one.
+pub fn drop_then_carry_span(
+  edit rows: Alignment<Int>,
+  columns: Span,
+  source: Str,
+  span: Span,
+  target: Str,
+) -> Span {
+  claim succeeds
+    == (0 <= columns.start <= columns.end <= (old rows).width
+      and (old rows).has(source)
+      and (old rows).has(target)
+      and 0 <= span.start <= span.end <= (old rows).size_of(source))
+  claim if succeeds { result == (old rows).carry_span(source, span, target) }
+
+  rows.drop_blank_columns(columns)
+  rows.carry_span(source, span, target)
 }
 
 // However long or short a new row is, every row then reads back with the same number of cells.
