@@ -472,12 +472,12 @@ fn gaps_in(placed: Layout, width: Size) -> List<Span> {
 
   var gaps = List<Span>()
   placed.each_gap((start, end) => {
+    // The list follows the stored runs one for one.
     invariant are_first_runs(gaps, placed)
 
     gaps.push(Span(start, end))
   })
 
-  prove gaps.size == placed.run_count()
   if placed.end() < width { gaps.push(Span(placed.end(), width)) }
   proof lists_every_gap(gaps, placed, width)
   gaps

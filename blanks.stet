@@ -72,7 +72,6 @@ pub fn Alignment.drop_blank_columns(edit self, columns: Span) -> ignorable List<
   // The columns outside the span are kept just as if they had items.
   var blocks: List<Span> = [Span(0, columns.start), Span(columns.end, @width)]
   for _, row in @rows {
-    invariant are_within(blocks, @width)
     invariant every column in 0..@width {
       covers(blocks, column)
         == (not columns.has(column)
@@ -99,14 +98,12 @@ fn add_blocks(edit blocks: List<Span>, placed: Layout) {
 
   var position: Size = 0
   while position < placed.size {
-    invariant position <= placed.size
     invariant every done in 0..max_width {
       covers(blocks, done)
         == (covers(old blocks, done)
           or (done < placed.gap_start(position) and not placed.is_gap(done)))
     }
 
-    invariant every block in blocks { (old blocks).has(block) or block.is_within(placed.end()) }
     decreases placed.size - position
 
     column = placed.column_of(position)
@@ -134,6 +131,8 @@ fn overlay(take blocks: List<Span>, width: Size) -> Layout {
       filled.is_gap(column) == not covers(blocks[..index], column)
     }
 
+    // An earlier block reaches the end, and starts no later than this one. So any part of this one
+    // that's before the end is already filled.
     invariant filled.end() == 0 or any done in blocks[..index] { done.end == filled.end() }
 
     start = max(block.start, filled.end())

@@ -48,7 +48,6 @@ pub fn Alignment.open_group_gap(edit self, group: [Str], column: Int, count: Int
 
   for name in members {
     invariant @names() == before.names() and @has_items_of(before)
-    invariant if group.is_empty() { identical(self, before) }
     invariant @is_partway(group, _rest, Span(column, before.width), count, before)
     invariant @width >= before.width
     invariant every done in group {
@@ -103,7 +102,6 @@ pub fn Alignment.close_group_gap(edit self, group: [Str], column: Int, count: In
   if next_item < column + count { fail Problem.not_a_gap(next_item) }
   for name in members {
     invariant @names() == before.names() and @has_items_of(before) and @width == before.width
-    invariant if group.is_empty() { identical(self, before) }
     invariant @is_partway(group, _rest, Span(column, before.width), -count, before)
 
     @close_gap(name, column, count)

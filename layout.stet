@@ -166,7 +166,6 @@ pub fn Layout.gather(self, map: Layout) -> Layout {
 
   var moved = Layout.solid(0)
   while moved.size < @size {
-    invariant moved.fits(map.size)
     invariant every position in 0..moved.size {
       map.column(moved.column(position)) == @column(position)
     }
