@@ -1,8 +1,8 @@
 # Notes
 
 ## Open questions about the spec
-- **Can opening a gap in an empty group be too wide?** Its other arguments are checked, but the limit
-  is on what its rows require, and it has none. So any count that isn't negative succeeds. The
+- **Can opening a gap in an empty group be too wide?** Its other arguments are checked, but the
+  limit is on what its rows require, and it has none. So any count that isn't negative succeeds. The
   alternative is to refuse a count that would be too wide even for a row with no items.
 
 ## Rules that must always hold
@@ -11,7 +11,8 @@
 2. All rows have the same number of columns, and each item has a column of its own among them.
 3. A position carries to the item in the same column, or, if it faces a gap, to the two items around
    that gap. A span carries to exactly the items that lie under it.
-4. A slide goes as far as I asked, unless an item or the edge is in its way, and then it stops there.
+4. A slide goes as far as I asked, unless an item or the edge is in its way, and then it stops
+   there.
 5. A cut loses nothing: each item is in the piece or in what's left, lined up as it was.
 6. A join keeps all that each alignment had lined up, and lines up nothing new except through an
    item of the common row.
@@ -42,19 +43,9 @@
   way, it names the column of the first.
 - Columns that are blank in every row stay until they're cut or dropped, and a join keeps them too.
 - A join's rows are the first alignment's and then the other's, each in their own order.
-- A group is a list of row names, in any order, and a name that's given twice counts once. An
-  unknown name refuses the call. An empty group's other arguments are checked, and an edit then
-  changes nothing.
-- Opening or closing a gap in a group changes each row as the one-row call would. An open grows the
-  alignment by what the neediest row requires. A close that has items in its way names the leftmost
-  such column in the whole group.
+- An unknown name in a group refuses the call. An empty group's other arguments are still checked.
 - A group's block is its items in a span of columns, without the blank columns at the span's ends.
-  It slides as one, and stops at the edge or at the first other item of any of the group's rows, even
-  one that has nothing in the block. Other rows never stop it. A block with no items returns 0.
-- The columns that are blank in a group are listed as whole runs, from left to right. In an empty
-  group, that's all of them.
-- Dropping blank columns removes those in a span that are blank in every row, which is all of them if
-  there are no rows. It returns their runs, whole as far as they lie in the span, from left to right,
-  and numbered as before the call.
-- The group calls and dropping blank columns take time by the runs of gaps, and not by the columns
-  or the items.
+  Any of the group's rows can stop it, even one that has nothing in the block, and no other row can.
+- Every column is blank in an empty group, and in an alignment with no rows.
+- A drop's runs are whole as far as they lie inside its span, and go from left to right.
+- The group calls and a drop take time by the runs of gaps, and not by the columns or the items.

@@ -26,6 +26,25 @@ fn main() {
 }
 ```
 
+Once some rows are lined up, edit them as a group to keep them that way:
+
+```stet
+import local/alignment { Alignment, Span }
+
+fn main() {
+  var rows = Alignment<u8>.new()
+  rows.add_padded("a", "AC---G", '-')
+  rows.add_padded("b", "AC--TG", '-')
+  rows.add_padded("c", "A--CTG", '-')
+
+  // Both Cs stop at b's T, so they still share a column.
+  moved = rows.slide_group(["a", "b"], Span(1, 2), 9)  // A--C-G and A--CTG
+  rows.drop_blank_columns(rows.all_columns())
+  cells = rows.padded("a", rows.all_columns(), '-')
+  Console.print("{moved} {cells.utf8_lossy()}")  // 2 AC-G
+}
+```
+
 demo/main.stet is a longer example, which collates three copies of a verse with words as its items.
 
 ## Calls
@@ -49,10 +68,22 @@ with `==`, which ignores the order of the rows.
 | `carry(source, position, target)` | `:item(position)`, or `:gap(before, after)` with none past a row's end. |
 | `carry_span(source, span, target)` | The target's items under the span. If it faces only gaps, that's the empty span between the two items around them. |
 | `open_gap(name, column, count = 1)` | Pushes one row right. The alignment grows if the row has too few gaps at its end. |
-| `close_gap(name, column, count = 1)` | Pulls one row left, and refuses if an item is in those columns. The width stays, so `cut` any blank columns that you don't want. |
+| `close_gap(name, column, count = 1)` | Pulls one row left, and refuses if an item is in those columns. The width stays, so drop any blank columns that you don't want. |
 | `slide(name, block, distance)` | Moves a span of items, with any gaps among them, until an item or the edge stops it. Returns how far it went, negative for left. |
 | `slice(columns)`, `cut(columns)` | Returns those columns as a new alignment, numbered from 0. `cut` also removes them, items and all. |
+| `drop_blank_columns(columns)` | Removes those of the columns that are blank in every row. Returns their runs, numbered as before the call. |
 | `join(other, common)` | Returns both sides' rows, lined up through the row `common`. Columns where that row has gaps stay apart. No other name may be on both sides. |
+
+A *group* is a list of row names, such as `["a", "b"]` or `rows.names()`. Their order doesn't
+matter, and a name that's given twice counts once. An edit happens in all of the group's rows or, if
+it's refused, in none. An empty group is allowed, and an edit of it changes nothing.
+
+| Call | What it does |
+|-|-|
+| `open_group_gap(group, column, count = 1)` | Opens the gap in each row. The alignment grows by what the neediest row requires. |
+| `close_group_gap(group, column, count = 1)` | Closes the gap in each row. If any has an item in those columns, it refuses and names the leftmost. |
+| `slide_group(group, columns, distance)` | Moves the group's items in a span of *columns*, until the edge or another item in any of its rows stops them. Returns how far they went. |
+| `blank_columns(group)` | The runs of columns where none of the group's rows has an item. |
 
 ## Speed
 
@@ -60,6 +91,11 @@ A gap takes 16 bytes however long it is, up to the limit of 2^56 columns. Findin
 column is a binary search of one row's runs, and a gap edit takes time in proportion to that row's
 runs. On 20 rows of 5 million bases, with 100,000 runs in each, bench/main.stet takes under 1 µs to
 carry a position, about 0.15 ms for a gap edit, 15 ms for a cut, and 1.7 s to join two of them.
+
+A group edit costs one gap edit for each of its rows, so about 2 ms or less for all 20. Listing
+their blank columns sorts their runs, in 0.14 s, and dropping 100,000 runs of blank columns takes
+0.4 s. A drop goes through every row's runs however narrow its span is, so make one call for a whole
+span, and not one for each run.
 
 `remove_row` visits every row. To drop many rows, add those that you're keeping to a new alignment,
 with `kept.add_row(name, rows.items(name), rows.gaps(name))`. Keeping half of 100,000 short rows
@@ -93,6 +129,21 @@ Editing:
   only share a column if they faced the same item of the common row. If they faced the same gap in
   it, the first alignment's are on the left.
 
+Groups and blank columns:
+- No series of a group's edits spoils how it's lined up: its items that shared a column still do,
+  and any that was left of another still is. They change no row's items, and move nothing outside
+  it.
+- An open or a close moves each of the group's rows once, as the one-row call would. An open widens
+  the alignment by just what the neediest row requires, and a blocked close names the leftmost
+  column that's in the way.
+- A slide moves all of the group's items in the span by the distance that it returns, and no others.
+  It only stops short when it's touching an edge or another of the group's items. A block with no
+  items goes nowhere and returns 0.
+- `blank_columns` lists just the columns that are blank in the group, as whole runs in order.
+- `drop_blank_columns` returns just the span's columns that are blank in every row, in the same way.
+  It loses no item, and moves each left by the number of those that were before it. Every position
+  and span carries as it did.
+
 Throughout:
 - A call succeeds exactly when its arguments are valid. One that's refused changes nothing, and its
   `Problem` names something that was really wrong.
@@ -117,5 +168,7 @@ The laws about several calls are in proved.stet.
   grid of cells.
 - The wording of each `Problem`, and the default arguments.
 - That a join, a cut and the edits finish on rows with two million runs, in test/large.stet.
+- That the group calls and a drop finish on 20 rows of 100,000 runs and on 200,000 short rows, in
+  test/groups.stet.
 
 No rule rests on a check of a call's own answer at run time.
