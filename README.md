@@ -92,7 +92,7 @@ column is a binary search of one row's runs, and a gap edit takes time in propor
 runs. On 20 rows of 5 million bases, with 100,000 runs in each, bench/main.stet takes under 1 µs to
 carry a position, about 0.15 ms for a gap edit, 15 ms for a cut, and 1.7 s to join two of them.
 
-A group edit costs one gap edit for each of its rows, so about 2 ms or less for all 20. Listing
+A group edit costs one gap edit for each of its rows, so about 2 ms for all 20 of those. Listing
 their blank columns sorts their runs, in 0.14 s, and dropping 100,000 runs of blank columns takes
 0.4 s. A drop goes through every row's runs however narrow its span is, so make one call for a whole
 span, and not one for each run.
