@@ -1,9 +1,11 @@
 # Notes
 
 ## Open questions about the spec
-- **Can opening a gap in an empty group be too wide?** Its other arguments are checked, but the
-  limit is on what its rows require, and it has none. So any count that isn't negative succeeds. The
-  alternative is to refuse a count that would be too wide even for a row with no items.
+- **Should a pack close a gap that only some of the group's rows have?** The ticket moves items "as
+  far as they can go", and its cases fit either answer. But a pack is a group edit, so rule 8 holds,
+  and only the columns that are blank in the whole group collect at the far end. Packing `-A-C` and
+  `---C` left gives `AC--` and `-C--`. The alternative gives `C---`, which parts the two Cs. A caller
+  who wants that can pack each row as a group of one.
 
 ## Rules that must always hold
 1. Opening, closing or sliding never changes my rows' items or their order, and moves only the
@@ -21,6 +23,9 @@
    left of another still is. It changes no row's items, and moves nothing outside the group.
 9. A group edit happens in all of its rows or, if it's refused, in none.
 10. Dropping blank columns loses no item, and every position and span carries just as it did before.
+11. A pack never changes my rows' items or their order, and moves nothing outside the span or the
+    group. No item leaves the span.
+12. Making the same pack a second time changes nothing more.
 
 ## Other rules
 - A cut removes columns, and a slice copies them. A cut isn't a gap edit, so it's the one edit that
@@ -44,8 +49,11 @@
 - Columns that are blank in every row stay until they're cut or dropped, and a join keeps them too.
 - A join's rows are the first alignment's and then the other's, each in their own order.
 - An unknown name in a group refuses the call. An empty group's other arguments are still checked.
+- Opening a gap in an empty group is never too wide.
 - A group's block is its items in a span of columns, without the blank columns at the span's ends.
   Any of the group's rows can stop it, even one that has nothing in the block, and no other row can.
+- A pack keeps the width, and the columns that end up blank. If its span is empty, or the group has
+  no items there, it succeeds and changes nothing.
 - Every column is blank in an empty group, and in an alignment with no rows.
 - A drop's runs are whole as far as they lie inside its span, and go from left to right.
 - The group calls and a drop take time by the runs of gaps, and not by the columns or the items.
