@@ -1,7 +1,7 @@
 // A plain version of the package, written from the spec. It stores every cell of every row, and
 // calls none of the package's code.
 
-import alignment { Place, Problem, Span }
+import alignment { Place, Problem, Side, Span }
 
 pub const blank = -1
 
@@ -139,6 +139,22 @@ pub fn Grid.slide_group(edit self, group: [Int], columns: Span, distance: Int) -
   }
 
   moved
+}
+
+// Moves the group's cells a step toward the side wherever the column ahead is blank in the group,
+// as many times over as the span has columns.
+pub fn Grid.pack_group(edit self, group: [Int], columns: Span, side: Side) -> Bool {
+  if not (0 <= columns.start <= columns.end <= @width) { return false }
+  for _ in columns.start..columns.end {
+    for column in columns.start + 1..columns.end {
+      if not @is_blank(group, if side is :left { column - 1 } else { column }) { continue }
+      for row, edit cells in @rows {
+        if group.has(row) { cells.swap(column - 1, column) }
+      }
+    }
+  }
+
+  true
 }
 
 // Looks at each column of the span in turn.

@@ -1,6 +1,6 @@
 // Runs generated edits on both an Alignment and a Grid, and compares all that can be read of them.
 
-import alignment { Alignment, Span }
+import alignment { Alignment, Side, Span }
 import ./grid { Grid, blank, cells_of }
 
 // In a row's shape, true is an item and false is a gap.
@@ -20,6 +20,7 @@ type Step =
   | open_group_gap(Group, Index, Count)
   | close_group_gap(Group, Index, Count)
   | slide_group(Group, Index, Count, Int)
+  | pack_group(Group, Index, Index, Side)
   | drop_blank_columns(Index, Index)
 
 type Steps = List<Step> where it.size <= 30
@@ -120,6 +121,20 @@ test "every slide of two short rows agrees with a plain grid" {
   })
 }
 
+test "every pack of two short rows agrees with a plain grid, and a second changes nothing" {
+  side = each(Side.all)
+  for_each_short_grid((model, columns) => {
+    expect_same_step(model, :pack_group([0, 1], columns.start, columns.end, side))
+
+    var rows = alignment_of(model)
+    rows.pack_group(["0", "1"], columns, side)
+    once = rows
+    rows.pack_group(["0", "1"], columns, side)
+    expect rows == once
+    expect_same_carries(rows, model)
+  })
+}
+
 test "every drop from two short rows agrees with a plain grid, and changes no carry" {
   for_each_short_grid((model, columns) => {
     expect_same_step(model, :drop_blank_columns(columns.start, columns.end))
@@ -204,6 +219,14 @@ fn take_step(edit rows: Alignment<Int>, edit model: Grid, step: Step) {
         expect rows.slide_group(names_of(group), columns, distance) == moved
       } else {
         expect rows.slide_group(names_of(group), columns, distance) fails :bad_span(columns)
+      }
+    }
+    :pack_group(group, start, end, side) => {
+      columns = Span(start, end)
+      if model.pack_group(group, columns, side) {
+        rows.pack_group(names_of(group), columns, side)
+      } else {
+        expect rows.pack_group(names_of(group), columns, side) fails :bad_span(columns)
       }
     }
     :drop_blank_columns(start, end) => {
