@@ -75,8 +75,20 @@ fn main() {
   time("slide_group", 100, () => rows.slide_group(group, Span(1000, 2000), -1))
   time("blank_columns", 10, () => rows.blank_columns(group).size)
 
-  // These rows all have the same gaps, so each of their runs is dropped.
+  // These rows all have the same gaps, so each of their runs is packed away or dropped.
   var family = Alignment<u8>.new()
   for name in group { family.add_row(name, rows.items("a1"), rows.gaps("a1")) }
+  var ragged = copy family
+  time("pack, 1000 columns", 100, () => {
+    start = rng.below(ragged.width - 1000)
+    ragged.pack_group(group, Span(start, start + 1000), :left)
+    start
+  })
+
+  time("pack, the whole width", 1, () => {
+    ragged.pack_group(group, ragged.all_columns(), :right)
+    ragged.column_of("a1", 0)
+  })
+
   time("drop_blank_columns", 1, () => family.drop_blank_columns(family.all_columns()).size)
 }
