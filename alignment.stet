@@ -10,7 +10,7 @@ must only panic explicitly
 import ./layout { Layout }
 import ./merging { Merged, merge }
 
-part editing, groups, packing, columns, blanks, joining, proofs/lemmas
+part editing, groups, packing, columns, blanks, joining, proofs/lemmas, proofs/packs
 
 // The most columns that an alignment can have, which is also the size of the largest List.
 pub const max_width = layout.max_width

@@ -30,27 +30,72 @@ pub fn Alignment.pack_group(edit self, group: [Str], columns: Span, side: Side) 
   claim @differs_only_within(columns, before)
   claim if succeeds { @is_packed(group, columns, side) }
 
+  // This covers an empty span, and one where the group has no items.
+  claim if before.is_packed(group, columns, side) { identical(self, before) }
+
   members = @members(group)
   columns.check_within(@width)
 
   var blocks = List<Span>()
-  for name in members { add_blocks(edit blocks, @rows[name].layout_in(columns)) }
+  for name in members {
+    invariant are_within(blocks, @width)
+    invariant every column in 0..@width {
+      covers(blocks, column)
+        == (columns.has(column)
+          and any done in group { not _rest.has(done) and not @is_gap(done, column) })
+    }
+
+    add_blocks(edit blocks, @rows[name].layout_in(columns))
+  }
+
   filled = overlay(blocks, @width)
+  proof fits_in_span(before, group, columns, filled)
   start = match side {
     :left => columns.start
     :right => columns.end - filled.size
   }
 
-  for name in members { @rows[name].pack(columns, filled, start) }
+  proof packed_has_no_gaps(before, group, columns, side, filled, filled.size)
+  for name in members {
+    invariant @names() == before.names() and @has_items_of(before) and @width == before.width
+    invariant every other: Text {
+      if group.has(other) and not _rest.has(other) {
+        @has(other)
+          and before.has(other)
+          and @rows[other].is_pack_of(before.rows[other], columns, filled, start)
+      } else {
+        identical(@rows.get(other), before.rows.get(other))
+      }
+    }
+
+    invariant if is_solid_from(filled, start) { identical(self, before) }
+
+    @rows[name].pack(columns, filled, start)
+  }
+
+  proof packs_group(self, before, group, columns, side, filled, start)
 }
 
 // Returns a layout of just the items that are in some columns, each still in its column.
 fn Row.layout_in(self, columns: Span) -> Layout {
   require columns.is_within(max_width)
+  claim result.fits(columns.end)
+  claim result.size == @positions_in(columns).end - @positions_in(columns).start
+  claim every position in 0..result.size {
+    result.column(position) == @layout.column(@positions_in(columns).start + position)
+  }
+
+  claim every column in 0..max_width {
+    result.is_gap(column) == (not columns.has(column) or @layout.is_gap(column))
+  }
 
   inside = @positions_in(columns)
   var placed = Layout.solid(0)
   placed.append(@layout, inside.start, inside.end, 0)
+  prove every position in inside.start..inside.end {
+    @layout.column(position) == placed.column(position - inside.start)
+  }
+
   placed
 }
 
@@ -58,6 +103,16 @@ fn Row.layout_in(self, columns: Span) -> Layout {
 // `start`.
 fn Row.pack(edit self, columns: Span, filled: Layout, start: Int) {
   require columns.is_within(max_width)
+  proved require columns.start <= start and start + filled.size <= columns.end
+  proved require every column in columns.start..columns.end {
+    @layout.is_gap(column) or not filled.is_gap(column)
+  }
+
+  claim @is_pack_of(old self, columns, filled, start)
+  claim @layout.fits(max((old @layout).end(), columns.end))
+  claim if is_solid_from(filled, start) { identical(self, old self) } by {
+    layout.columns_decide_runs(@layout, old @layout)
+  }
 
   inside = @positions_in(columns)
   gathered = @layout_in(columns).gather(filled)
@@ -86,4 +141,20 @@ pub spec fn Alignment.is_packed(self, group: [Str], columns: Span, side: Side) -
     next = if side is :left { column - 1 } else { column + 1 }
     @is_blank(group, column) or not (columns.start <= next < columns.end and @is_blank(group, next))
   }
+}
+
+// Each item that was in one of `filled`'s columns is now as far from `start` as that column is
+// along `filled`.
+spec fn Row.is_pack_of(self, before: Row<T>, columns: Span, filled: Layout, start: Int) -> Bool {
+  identical(@items, before.items)
+    and @layout.size == before.layout.size
+    and every position in 0..@layout.size {
+      was = before.layout.column(position)
+      now = @layout.column(position)
+      if columns.start <= was < columns.end {
+        0 <= now - start < filled.size and filled.column(now - start) == was
+      } else {
+        now == was
+      }
+    }
 }
