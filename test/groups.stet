@@ -22,7 +22,7 @@ fn check_long_rows() {
   group = rows.names()
   blanks = List.filled_by(run_count, at => Span(at * 60 + 42, at * 60 + 50))
   confirm(rows.blank_columns(group) == blanks, "the blank columns")
-  for side in Side.all { check_long_pack(rows, side) }
+  for side in Side.all { check_long_pack(copy rows, side) }
 
   rows.open_group_gap(group, 0, 1 << 50)
   confirm(rows.slide_group(group, rows.all_columns(), Int.min_value()) == -(1 << 50), "the slide")
