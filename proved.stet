@@ -1,7 +1,7 @@
 // Laws about several calls, which say what must never happen to a user. This file is only here for
 // its proofs, and the package's users can't import it.
 
-import ./alignment { Alignment, Place, Span, equals_by_looks, gaps_place_items }
+import ./alignment { Alignment, Place, Side, Span, equals_by_looks, gaps_place_items }
 
 pub type GapEdit = open(Text, Int, Int) | close(Text, Int, Int) | slide(Text, Span, Int)
 
@@ -18,7 +18,7 @@ pub fn edit_gaps(edit rows: Alignment<Int>, edits: [GapEdit]) {
   }
 }
 
-pub type GroupEdit = open(Int, Int) | close(Int, Int) | slide(Span, Int)
+pub type GroupEdit = open(Int, Int) | close(Int, Int) | slide(Span, Int) | pack(Span, Side)
 
 // No series of a group's edits spoils how it's lined up, changes a row's items or moves anything
 // outside it, whichever of them are refused.
@@ -35,8 +35,27 @@ pub fn edit_group(edit rows: Alignment<Int>, group: [Str], edits: [GroupEdit]) {
       :slide(columns, distance) => _ = rows.slide_group(group, columns, distance) catch _ {
         continue
       }
+      :pack(columns, side) => rows.pack_group(group, columns, side) catch _ {}
     }
   }
+}
+
+// Making the same pack again is never refused, and changes nothing more. This returns the rows as
+// the first pack left them.
+pub fn pack_twice(
+  edit rows: Alignment<Int>,
+  group: [Str],
+  columns: Span,
+  side: Side,
+) -> Alignment<Int> {
+  claim succeeds
+    == ((old rows).has_all(group) and 0 <= columns.start <= columns.end <= (old rows).width)
+  claim if succeeds { identical(rows, result) }
+
+  rows.pack_group(group, columns, side)
+  once = rows
+  rows.pack_group(group, columns, side)
+  once
 }
 
 // No item overtakes another, lands on it, or falls off the edge.
