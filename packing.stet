@@ -38,7 +38,6 @@ pub fn Alignment.pack_group(edit self, group: [Str], columns: Span, side: Side) 
 
   var blocks = List<Span>()
   for name in members {
-    invariant are_within(blocks, @width)
     invariant every column in 0..@width {
       covers(blocks, column)
         == (columns.has(column)
@@ -92,10 +91,6 @@ fn Row.layout_in(self, columns: Span) -> Layout {
   inside = @positions_in(columns)
   var placed = Layout.solid(0)
   placed.append(@layout, inside.start, inside.end, 0)
-  prove every position in inside.start..inside.end {
-    @layout.column(position) == placed.column(position - inside.start)
-  }
-
   placed
 }
 

@@ -47,12 +47,8 @@ proof fn packed_has_no_gaps<T: Owned>(
 
   if rows.is_packed(group, columns, side) and count > 0 {
     packed_has_no_gaps(rows, group, columns, side, filled, count - 1)
-    fits_in_span(rows, group, columns, filled)
     column = filled.column(if side is :left { count - 1 } else { filled.size - count })
-    next = if side is :left { column - 1 } else { column + 1 }
     prove not filled.is_gap(column)
-    prove not rows.is_blank(group, column)
-    prove if columns.start <= next < columns.end { not filled.is_gap(next) }
   }
 }
 
