@@ -83,7 +83,12 @@ it's refused, in none. An empty group is allowed, and an edit of it changes noth
 | `open_group_gap(group, column, count = 1)` | Opens the gap in each row. The alignment grows by what the neediest row requires. |
 | `close_group_gap(group, column, count = 1)` | Closes the gap in each row. If any has an item in those columns, it refuses and names the leftmost. |
 | `slide_group(group, columns, distance)` | Moves the group's items in a span of *columns*, until the edge or another item in any of its rows stops them. Returns how far they went. |
+| `pack_group(group, columns, side)` | Pushes the group's items in a span of columns together at its `:left` or `:right` end. The width stays, so drop any blank columns that you don't want. |
 | `blank_columns(group)` | The runs of columns where none of the group's rows has an item. |
+
+A pack keeps its group lined up, so it only squeezes out the columns that are blank in the whole
+group. Packing `-A-C` and `---C` left gives `AC--` and `-C--`. To close all of a row's gaps in the
+span, pack it as a group of one.
 
 ## Speed
 
@@ -92,10 +97,13 @@ column is a binary search of one row's runs, and a gap edit takes time in propor
 runs. On 20 rows of 5 million bases, with 100,000 runs in each, bench/main.stet takes under 1 µs to
 carry a position, about 0.15 ms for a gap edit, 15 ms for a cut, and 1.7 s to join two of them.
 
-A group edit costs one gap edit for each of its rows, so about 2 ms for all 20 of those. Listing
+A group's open, close or slide costs one gap edit for each row, so about 2 ms for all 20. Listing
 their blank columns sorts their runs, in 0.14 s, and dropping 100,000 runs of blank columns takes
 0.4 s. A drop goes through every row's runs however narrow its span is, so make one call for a whole
 span, and not one for each run.
+
+A pack copies its rows' runs, and sorts those that are in its span. For all 20 rows, that's about
+3 ms for 1,000 columns, and 0.6 s for the whole width.
 
 `remove_row` visits every row. To drop many rows, add those that you're keeping to a new alignment,
 with `kept.add_row(name, rows.items(name), rows.gaps(name))`. Keeping half of 100,000 short rows
@@ -139,6 +147,10 @@ Groups and blank columns:
 - A slide moves all of the group's items in the span by the distance that it returns, and no others.
   It only stops short when it's touching an edge or another of the group's items. A block with no
   items goes nowhere and returns 0.
+- A pack keeps the span's items inside it, and moves no others. Afterward, no column that's blank in
+  the group lies between one of its items in the span and the end that it was packed to.
+- A pack changes nothing if that was so already. That covers an empty span, one where the group has
+  no items, and making the same pack a second time.
 - `blank_columns` lists just the columns that are blank in the group, as whole runs in order.
 - `drop_blank_columns` returns just the span's columns that are blank in every row, in the same way.
   It loses no item, and moves each left by the number of those that were before it. Every position
