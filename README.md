@@ -132,29 +132,32 @@ Editing:
 - A slide never passes an item, only stops short when it's touching an item or an edge, and returns
   how far it went. An empty block goes nowhere and returns 0.
 - Closing a gap that was just opened, or sliding a block back, puts the row's items where they were.
+  But if the open widened the alignment, it stays wider.
 - A cut puts each item in the piece or in what's left, lined up as it was.
-- A join keeps each row's items and how each side's rows were lined up. Items from the two sides
-  only share a column if they faced the same item of the common row. If they faced the same gap in
-  it, the first alignment's are on the left.
+- A join keeps each row's items and how each side's rows were lined up. The common row's two copies
+  have to be equal by `==`, and only the first alignment's is kept.
+- After a join, items from the two sides only share a column if they faced the same item of the
+  common row. If they faced the same gap in it, the first alignment's are on the left.
 
 Groups and blank columns:
-- No series of a group's edits spoils how it's lined up: its items that shared a column still do,
-  and any that was left of another still is. They change no row's items, and move nothing outside
-  it.
+- A group stays lined up through any series of edits of that whole group: its items that shared a
+  column still do, and any that was left of another still is. Those edits change no row's items, and
+  move nothing outside the group.
 - An open or a close moves each of the group's rows once, as the one-row call would. An open widens
   the alignment by just what the neediest row requires, and a blocked close names the leftmost
   column that's in the way.
 - A slide moves all of the group's items in the span by the distance that it returns, and no others.
   It only stops short when it's touching an edge or another of the group's items. A block with no
   items goes nowhere and returns 0.
-- A pack keeps the span's items inside it, and moves no others. Afterward, no column that's blank in
-  the group lies between one of its items in the span and the end that it was packed to.
-- A pack changes nothing if that was so already. That covers an empty span, one where the group has
-  no items, and making the same pack a second time.
+- A pack moves only the group's items in the span, and none of them leaves it. Afterward, the span's
+  columns where the group has an item are side by side at the chosen end. A row can still have gaps
+  there, where another of the group's rows has an item.
+- A pack changes nothing if the span is empty, has none of the group's items, or is already packed
+  to that side. So making the same pack a second time changes nothing more.
 - `blank_columns` lists just the columns that are blank in the group, as whole runs in order.
-- `drop_blank_columns` returns just the span's columns that are blank in every row, in the same way.
-  It loses no item, and moves each left by the number of those that were before it. Every position
-  and span carries as it did.
+- `drop_blank_columns` removes just the span's columns that are blank in every row, and returns them
+  as runs in order. It loses no item, and moves each left by the number of columns dropped before
+  it. Every position and span carries as it did.
 
 Throughout:
 - A call succeeds exactly when its arguments are valid. One that's refused changes nothing, and its
@@ -167,11 +170,14 @@ The laws about several calls are in proved.stet.
 
 ### Where the proofs stop
 
-- They're checked with integers as the items, and `add_padded` with floats too. Items are compared
-  by their own `==`, and a NaN doesn't equal itself. So `join` refuses a common row that has one,
-  and an alignment that has one doesn't equal its own copy.
-- They say nothing about time or memory. `padded` builds every cell that it's asked for, so it runs
-  out of memory on a huge span, even if that's all gaps. Read a very wide row a window at a time.
+- The proofs are checked with integers as the items, and `add_padded` with floats too.
+- Items are compared by their own `==`. If that ignores a difference, such as a word's case or a
+  zero's sign, so do `join`, `add_padded`'s test for a blank, and the alignment's `==`.
+- A NaN doesn't equal itself. So `join` refuses a common row that has one, and an alignment that has
+  one doesn't equal its own copy.
+- Nothing is proved about speed or memory. `padded` builds every cell that it's asked for, so it
+  runs out of memory on a huge span, even if that's all gaps. Read a very wide row a window at a
+  time.
 
 ### What's only tested
 
