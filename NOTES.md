@@ -1,11 +1,7 @@
 # Notes
 
 ## Open questions about the spec
-- **Should a pack close a gap that only some of the group's rows have?** The ticket moves items "as
-  far as they can go", and its cases fit either answer. But a pack is a group edit, so rule 8 holds,
-  and only the columns that are blank in the whole group collect at the far end. Packing `-A-C` and
-  `---C` left gives `AC--` and `-C--`. The alternative gives `C---`, which parts the two Cs. A caller
-  who wants that can pack each row as a group of one.
+None.
 
 ## Rules that must always hold
 1. Opening, closing or sliding never changes my rows' items or their order, and moves only the
@@ -52,6 +48,7 @@
 - Opening a gap in an empty group is never too wide.
 - A group's block is its items in a span of columns, without the blank columns at the span's ends.
   Any of the group's rows can stop it, even one that has nothing in the block, and no other row can.
+- A pack squeezes out only the columns that are blank in the whole group.
 - A pack keeps the width, and the columns that end up blank. If its span is empty, or the group has
   no items there, it succeeds and changes nothing.
 - Every column is blank in an empty group, and in an alignment with no rows.
