@@ -22,6 +22,7 @@ None.
 11. A pack never changes my rows' items or their order, and moves nothing outside the span or the
     group. No item leaves the span.
 12. Making the same pack a second time changes nothing more.
+13. A program that imports the package can be released, whichever calls it makes.
 
 ## Other rules
 - A cut removes columns, and a slice copies them. A cut isn't a gap edit, so it's the one edit that

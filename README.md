@@ -188,5 +188,8 @@ The laws about several calls are in proved.stet.
 - That a join, a cut and the edits finish on rows with two million runs, in test/large.stet.
 - That the group calls and a drop finish on 20 rows of 100,000 runs and on 200,000 short rows, in
   test/groups.stet.
+- That a program which imports the package can be released, with no proofs of its own. Scripts in
+  test/ release the two examples above, each call alone with bytes as the items, and all the calls
+  together with five kinds of items.
 
 No rule rests on a check of a call's own answer at run time.

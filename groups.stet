@@ -188,16 +188,17 @@ fn Alignment.members(self, group: [Str]) -> Set<Str> fails Problem {
 
 // Returns the columns between a group's last item before a column and its next one, which may be in
 // that column. Where it has no such item, they reach to the edge.
-fn Alignment.blanks_around(self, group: [Str], column: Size) -> Span {
-  proved require @has_all(group), column <= @width
-  claim 0 <= result.start <= column <= result.end <= @width
-  claim @has_none_in(group, result.start, result.end)
-  claim result.start == 0 or not @is_blank(group, result.start - 1)
-  claim result.end == @width or not @is_blank(group, result.end)
+fn Alignment.blanks_around(self, group: [Str], column: Size) -> Span fails Problem {
+  require column <= @width
+  claim succeeds == @has_all(group)
+  claim if succeeds { 0 <= result.start <= column <= result.end <= @width }
+  claim if succeeds { @has_none_in(group, result.start, result.end) }
+  claim if succeeds { result.start == 0 or not @is_blank(group, result.start - 1) }
+  claim if succeeds { result.end == @width or not @is_blank(group, result.end) }
 
   var blanks = @all_columns()
   for name in group {
-    placed = @rows[name].layout
+    placed = @row(name).layout
     next = placed.items_before(column)
     if next > 0 {
       blanks.start = max(blanks.start, placed.column_of(next - 1) + 1)
