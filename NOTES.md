@@ -23,6 +23,7 @@ None.
     group. No item leaves the span.
 12. Making the same pack a second time changes nothing more.
 13. A program that imports the package can be released, whichever calls it makes.
+14. When a row is added from cells, a cell that equals the blank is always a gap.
 
 ## Other rules
 - A cut removes columns, and a slice copies them. A cut isn't a gap edit, so it's the one edit that

@@ -57,11 +57,11 @@ with `==`, which ignores the order of the rows.
 | Call | What it does |
 |-|-|
 | `add_row(name, items, gaps = [])` | Adds a row. Short rows get gaps at their ends. |
-| `add_padded(name, cells, blank)` | The same, from cells such as `"GA--T"` and `'-'`. It refuses a blank that doesn't equal itself, such as NaN. |
+| `add_padded(name, cells, blank)` | The same, from cells such as `"GA--T"` and `'-'`. A cell that equals the blank is always a gap. It refuses a blank that doesn't equal itself, such as NaN. |
 | `remove_row(name)` | Removes a row, and returns its items. |
 | `width`, `all_columns()`, `names()`, `has(name)` | The number of columns, their span, and the rows. |
 | `items(name)`, `gaps(name)` | A row's items, and its runs of gaps. `add_row` rebuilds it from those. |
-| `padded(name, columns, blank)` | A row's cells in some columns, with `blank` for each gap. |
+| `padded(name, columns, blank)` | A row's cells in some columns, with `blank` for each gap. An item that equals the blank looks just like a gap. |
 | `column(column)` | Each row's item in a column, or none for a gap. |
 | `column_of(name, position)`, `columns_of(name, span)` | From positions to columns. |
 | `locate(name, column)`, `positions_in(name, columns)` | From columns to positions. |
@@ -73,6 +73,13 @@ with `==`, which ignores the order of the rows.
 | `slice(columns)`, `cut(columns)` | Returns those columns as a new alignment, numbered from 0. `cut` also removes them, items and all. |
 | `drop_blank_columns(columns)` | Removes those of the columns that are blank in every row. Returns their runs, numbered as before the call. |
 | `join(other, common)` | Returns both sides' rows, lined up through the row `common`. Columns where that row has gaps stay apart. No other name may be on both sides. |
+
+**Saving a row as its cells loses any item that equals the blank,** with no warning. If you read the
+words `moon`, `-` and `sea` by `padded` and add them by `add_padded`, with `-` as the blank, the new
+row has just `moon` and `sea`. There are two safe ways to save a row:
+
+- As its cells, with a blank that's none of its items.
+- As its `items` and its `gaps`, which `add_row` takes. That works whatever the items are.
 
 A *group* is a list of row names, such as `["a", "b"]` or `rows.names()`. Their order doesn't
 matter, and a name that's given twice counts once. An edit happens in all of the group's rows or, if
@@ -117,6 +124,8 @@ Adding, removing and reading rows:
   can reach and fit in 2^56 columns. It puts the items in the columns that those leave free.
 - `add_padded` puts each item in the column of its cell. `padded` gives each item in its column and
   the blank in all the others, so a row reads back as it was added, with blanks up to the edge.
+- If a row is removed, and then added again from its cells with a blank that's none of its items,
+  the alignment equals what it was.
 - `column` gives each row's item in that column, or none if it has a gap, in the order of `names`.
 - `gaps` lists each whole run of gaps in order. If a row is removed, and then added again from its
   items and its gaps, the alignment equals what it was.

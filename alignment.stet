@@ -136,7 +136,7 @@ pub fn Alignment.add_row(edit self, name: Str, take items: List<T>, gaps: [Span]
 }
 
 // Adds a row as `add_row` does, from cells in which `blank` stands for a gap, as '-' does in
-// "GA-T".
+// "GA-T". A cell that equals the blank is always a gap, so use `add_row` if an item might.
 pub fn Alignment.add_padded<T: Owned + Copy + Equal>(edit self, name: Str, cells: [T], blank: T)
     fails Problem {
   claim succeeds == (not (old self).has(name) and blank == blank)
@@ -374,7 +374,8 @@ pub fn Alignment.positions_in(self, name: Str, columns: Span) -> Span fails Prob
   row.positions_in(columns)
 }
 
-// Returns what a row has in some columns, with `blank` for each gap.
+// Returns what a row has in some columns, with `blank` for each gap. An item that equals the blank
+// looks like a gap here, and `add_padded` would take it for one.
 pub fn Alignment.padded<T: Owned + Copy>(self, name: Str, columns: Span, blank: T) -> List<T>
     fails Problem {
   claim terminates

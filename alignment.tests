@@ -124,6 +124,27 @@ test "a row can be saved as its items and its runs of gaps" {
   expect loaded.add_row("b", []) fails :duplicate_row("b")
 }
 
+test "a cell that equals the blank is a gap, even if it was read from an item" {
+  rows = moon_dash_sea()
+  var loaded = Alignment<Text>.new()
+  loaded.add_padded("a", rows.padded("a", rows.all_columns(), "-"), "-")
+  expect loaded.items("a") == ["moon", "sea"] and loaded.gaps("a") == [Span(1, 2)]
+}
+
+test "a row is saved whole with a blank that's none of its items, or as its items and gaps" {
+  rows = moon_dash_sea()
+  var from_cells = Alignment<Text>.new(), from_gaps = Alignment<Text>.new()
+  from_cells.add_padded("a", rows.padded("a", rows.all_columns(), "_"), "_")
+  from_gaps.add_row("a", rows.items("a"), rows.gaps("a"))
+  expect from_cells == rows and from_gaps == rows
+}
+
+fn moon_dash_sea() -> Alignment<Text> {
+  var rows = Alignment<Text>.new()
+  rows.add_row("a", ["moon", "-", "sea"])
+  rows
+}
+
 test "gaps that touch become one run, and an empty one is no run" {
   var rows = Alignment<u8>.new()
   rows.add_row("a", "GAT".bytes, [Span(0, 0), Span(1, 2), Span(2, 4)])

@@ -194,3 +194,16 @@ pub fn save_then_load(edit rows: Alignment<Int>, name: Str) {
   proof gaps_place_items(rows, old rows, name)
   proof equals_by_looks(rows, old rows)
 }
+
+// Nor does a row that's saved as its cells, if the blank is none of its items.
+pub fn save_cells_then_load(edit rows: Alignment<Int>, name: Str, blank: Int) {
+  proved require rows.has(name) and not rows.items(name).has(blank)
+  claim succeeds
+  claim rows == old rows
+
+  cells = rows.padded(name, rows.all_columns(), blank)
+  _ = rows.remove_row(name)
+  rows.add_padded(name, cells, blank)
+  proof gaps_place_items(rows, old rows, name)
+  proof equals_by_looks(rows, old rows)
+}

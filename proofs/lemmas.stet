@@ -78,13 +78,15 @@ pub proof fn equals_by_looks(a: Alignment<Int>, b: Alignment<Int>) {
   }
 }
 
-// A row's gaps say where its items are.
+// A row's gaps say how many items it has, and where they are.
 pub proof fn gaps_place_items(a: Alignment<Int>, b: Alignment<Int>, name: Str) {
-  require a.has(name), b.has(name), a.size_of(name) == b.size_of(name), a.width == b.width
+  require a.has(name), b.has(name), a.width == b.width
   require every column in 0..a.width { a.is_gap(name, column) == b.is_gap(name, column) }
+  claim a.size_of(name) == b.size_of(name)
   claim every position in 0..a.size_of(name) {
     a.where_is(name, position) == b.where_is(name, position)
   }
 
+  layout.gaps_decide_size(a.rows[name].layout, b.rows[name].layout, a.width)
   layout.gaps_decide_columns(a.rows[name].layout, b.rows[name].layout, a.width, a.size_of(name))
 }

@@ -21,7 +21,7 @@ pub proof fn gaps_are_in_runs(layout: Layout, column: Int) {
 
 // Layouts with the same gaps have their first `count` items in the same columns.
 pub proof fn gaps_decide_columns(a: Layout, b: Layout, width: Size, count: Int) {
-  require 0 <= count <= a.size, a.size == b.size, a.fits(width), b.fits(width)
+  require 0 <= count <= min(a.size, b.size), a.fits(width), b.fits(width)
   require every column in 0..width { a.is_gap(column) == b.is_gap(column) }
   claim every position in 0..count { a.column(position) == b.column(position) }
 
@@ -29,6 +29,18 @@ pub proof fn gaps_decide_columns(a: Layout, b: Layout, width: Size, count: Int) 
     gaps_decide_columns(a, b, width, count - 1)
     prove not a.is_gap(b.column(count - 1)) and not b.is_gap(a.column(count - 1))
   }
+}
+
+// Layouts with the same gaps have the same number of items.
+pub proof fn gaps_decide_size(a: Layout, b: Layout, width: Size) {
+  require a.fits(width), b.fits(width)
+  require every column in 0..width { a.is_gap(column) == b.is_gap(column) }
+  claim a.size == b.size
+
+  count = min(a.size, b.size)
+  gaps_decide_columns(a, b, width, count)
+  if count < a.size { prove not a.is_gap(a.column(count)) }
+  if count < b.size { prove not b.is_gap(b.column(count)) }
 }
 
 // There's only one way to store a set of columns, however it came about.
