@@ -180,6 +180,13 @@ test "alignments are equal if they look the same, however they came to" {
   expect rows == aligned("b=G--T a=GAT-") and rows != aligned("a=GAT-- b=G--T-")
 }
 
+test "an alignment that has a NaN doesn't equal its own copy" {
+  var rows = Alignment<F64>.new()
+  rows.add_row("a", [0.0 / 0.0])
+  kept = copy rows
+  expect rows != kept and rows.join(kept, "a") fails :rows_differ(0)
+}
+
 test "a problem says what was wrong" {
   expect "{Problem.no_such_row("b")}" == "there's no row named b"
   expect "{Problem.duplicate_row("a")}" == "there's already a row named a"

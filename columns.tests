@@ -28,3 +28,13 @@ test "a cut outside the alignment is refused" {
   expect rows.cut(columns) fails :bad_span(columns)
   expect picture(rows) == "a=GA b=-A"
 }
+
+test "a cut or a removal changes neither a kept copy nor what it was copied from" {
+  var rows = aligned("a=AC-GT b=ACTGT")
+  var kept = copy rows
+  expect picture(rows.cut(Span(1, 3))) == "a=C- b=CT" and picture(rows) == "a=AGT b=AGT"
+  expect rows.remove_row("b") == "AGT".bytes
+  expect picture(kept) == "a=AC-GT b=ACTGT"
+  expect kept.remove_row("a") == "ACGT".bytes
+  expect picture(rows) == "a=AGT"
+}

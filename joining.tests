@@ -44,3 +44,15 @@ test "a join can fill the last column, and no more" {
   expect rows.join(aligned("r=G-A"), "r").gaps("r") == [Span(1, max_width - 1)]
   expect rows.join(aligned("r=G-A-"), "r") fails :too_wide
 }
+
+test "a join and its two sides don't change each other afterward" {
+  var left = aligned("r=GAT a=CCC"), right = aligned("r=GAT b=TTT")
+  var joined = left.join(right, "r")
+  joined.cut(Span(0, 1))
+  expect picture(left) == "r=GAT a=CCC" and picture(right) == "r=GAT b=TTT"
+
+  joined = left.join(right, "r")
+  left.cut(Span(0, 1))
+  expect right.remove_row("b") == "TTT".bytes
+  expect picture(joined) == "r=GAT a=CCC b=TTT"
+}

@@ -28,6 +28,11 @@ type Steps = List<Step> where it.size <= 30
 type RowStep = add(RowIndex, Shape) | remove(RowIndex) | cut(Index, Count)
 type RowSteps = List<RowStep> where it.size <= 30
 
+// Each names one of three versions of an alignment. `keep` copies the first over the second.
+type Version = Int where 0 <= it < 3
+type VersionStep = keep(Version, Version) | change(Version, Step) | reverse_row(Version)
+type VersionSteps = List<VersionStep> where it.size <= 20
+
 test "edits agree with a plain grid" (shapes: [Shape; 3], steps: Steps) {
   var model = grid_of(shapes)
   var rows = alignment_of(model)
@@ -70,6 +75,35 @@ test "rows come and go as in a plain grid" (steps: RowSteps) {
 
     expect rows.names() == names
     expect_same(rows, model)
+  }
+}
+
+test "an alignment and its copies never change each other" (
+  shapes: [Shape; 3],
+  steps: VersionSteps,
+) {
+  var models = List.filled(3, grid_of(shapes))
+  var versions = List.filled(3, alignment_of(models[0]))
+  for step in steps {
+    match step {
+      :keep(source, target) => {
+        versions[target] = versions[source]
+        models[target] = models[source]
+      }
+      :change(version, change) => take_step(edit versions[version], edit models[version], change)
+
+      // This edits the items that a removal returns, and the last row stays last.
+      :reverse_row(version) => {
+        var items = versions[version].remove_row("2")
+        items.reverse()
+        versions[version].add_row("2", items)
+        edit model = models[version]
+        model.rows[2] = model.rows[2].filter(cell => cell != blank).reversed()
+        model.fill_out()
+      }
+    }
+
+    for version, rows in versions { expect_same(rows, models[version]) }
   }
 }
 
