@@ -207,3 +207,11 @@ pub fn save_cells_then_load(edit rows: Alignment<Int>, name: Str, blank: Int) {
   proof gaps_place_items(rows, old rows, name)
   proof equals_by_looks(rows, old rows)
 }
+
+// Keeping a copy never copies an item, or this wouldn't compile for items that can't be copied. The
+// gap edits take those items too, so they can't copy any either.
+pub fn keep_copy<T: Owned>(rows: Alignment<T>) -> Alignment<T> {
+  claim identical(result, rows)
+
+  copy rows
+}
