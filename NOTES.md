@@ -1,7 +1,10 @@
 # Notes
 
 ## Open questions about the spec
-None.
+- **Is it acceptable that an alignment can't be a `const`, or hold items that have a `cleanup`?** Rule
+  16 needs copies to share their items, and Stet refuses both for anything that's shared in that
+  way. It also costs one allocation for each row that's added, sliced or cut, which is about 10 ns.
+  That only shows on very short rows, where those calls take about a fifth longer.
 
 ## Rules that must always hold
 1. Opening, closing or sliding never changes my rows' items or their order, and moves only the
@@ -24,6 +27,9 @@ None.
 12. Making the same pack a second time changes nothing more.
 13. A program that imports the package can be released, whichever calls it makes.
 14. When a row is added from cells, a cell that equals the blank is always a gap.
+15. Nothing that I do to an alignment changes a copy that I kept, and nothing that I do to the copy
+    changes the original.
+16. A copy that I keep across gap edits takes no memory for its items.
 
 ## Other rules
 - A cut removes columns, and a slice copies them. A cut isn't a gap edit, so it's the one edit that

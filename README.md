@@ -97,12 +97,28 @@ A pack keeps its group lined up, so it only squeezes out the columns that are bl
 group. Packing `-A-C` and `---C` left gives `AC--` and `-C--`. To close all of a row's gaps in the
 span, pack it as a group of one.
 
+### Copies, and what the items can be
+
+Nothing that you do to an alignment changes a copy of it, or the other way around. A copy shares the
+items, and only has its own names and runs of gaps. So keeping one and then editing gaps, in either
+of them, takes time and memory by the rows and their runs, and none by the items.
+
+These calls need items that can be copied: `remove_row`, `add_padded`, `padded`, `column`, `slice`,
+`cut` and `join`. The others don't, and nor does keeping a copy.
+
+The items are shared in a `Frozen`, so Stet refuses items that have a `cleanup`, such as open files,
+and an alignment can't be a `const`.
+
 ## Speed
 
 A gap takes 16 bytes however long it is, up to the limit of 2^56 columns. Finding a position or a
 column is a binary search of one row's runs, and a gap edit takes time in proportion to that row's
 runs. On 20 rows of 5 million bases, with 100,000 runs in each, bench/main.stet takes under 1 µs to
 carry a position, about 0.15 ms for a gap edit, 15 ms for a cut, and 1.7 s to join two of them.
+
+A kept copy takes 16 bytes for each run of gaps, and a little for each row. For those 20 rows, that's
+32 MB and about 20 ms, and with no gaps it's about 3 KB. While a row's items are shared, with a copy
+or with a join's result, `remove_row` copies them, and so does a `cut` that takes any of them.
 
 A group's open, close or slide costs one gap edit for each row, so about 2 ms for all 20. Listing
 their blank columns sorts their runs, in 0.14 s, and dropping 100,000 runs of blank columns takes
@@ -171,6 +187,8 @@ Groups and blank columns:
 Throughout:
 - A call succeeds exactly when its arguments are valid. One that's refused changes nothing, and its
   `Problem` names something that was really wrong.
+- Keeping a copy and editing gaps never copy an item, since they compile for items that can't be
+  copied.
 - Rows keep their order, and new ones go last.
 - `==` is true just when the widths match, and each name has the same items in the same columns.
 - No index or sum in those calls goes out of range.
@@ -197,6 +215,9 @@ The laws about several calls are in proved.stet.
 - That a join, a cut and the edits finish on rows with two million runs, in test/large.stet.
 - That the group calls and a drop finish on 20 rows of 100,000 runs and on 200,000 short rows, in
   test/groups.stet.
+- That 30 copies of 100 MB of bases, and 320 more across every kind of gap edit, stay under 300 MB,
+  in test/undo.stet.
+- That an alignment and its copies never change each other, which is a rule of Stet's for any value.
 - That a program which imports the package can be released, with no proofs of its own. Scripts in
   test/ release the two examples above, each call alone with bytes as the items, and all the calls
   together with five kinds of items.

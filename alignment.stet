@@ -53,7 +53,8 @@ Problem is Shown {
   }
 }
 
-type Row<T: Owned> { items: List<T>, layout: Layout }
+// An alignment's copies share its items, so each only has its own names and gaps.
+type Row<T: Owned> { items: Frozen<List<T>>, layout: Layout }
 
 Row is Equal
 
@@ -132,7 +133,7 @@ pub fn Alignment.add_row(edit self, name: Str, take items: List<T>, gaps: [Span]
   remaining = items.size - placed.size
   placed.push(column, remaining)
   @width = max(@width, column + remaining)
-  @rows[name] = Row { items, layout: placed }
+  @rows[name] = Row { items: Frozen.of(items), layout: placed }
 }
 
 // Adds a row as `add_row` does, from cells in which `blank` stands for a gap, as '-' does in
@@ -182,11 +183,12 @@ pub fn Alignment.add_padded<T: Owned + Copy + Equal>(edit self, name: Str, cells
   }
 
   @width = max(@width, cells.size)
-  @rows[name] = Row { items, layout: placed }
+  @rows[name] = Row { items: Frozen.of(items), layout: placed }
 }
 
-// Removes a row and returns its items. The other rows and the width stay as they are.
-pub fn Alignment.remove_row(edit self, name: Str) -> List<T> fails Problem {
+// Removes a row and returns its items. The other rows and the width stay as they are. The items
+// are copied if another alignment still shares them.
+pub fn Alignment.remove_row<T: Owned + Copy>(edit self, name: Str) -> List<T> fails Problem {
   spec before = old self
 
   claim succeeds == before.has(name)
@@ -197,11 +199,11 @@ pub fn Alignment.remove_row(edit self, name: Str) -> List<T> fails Problem {
   claim @names() == before.names().filter(other => other != name)
 
   edit row = @rows.get(name) else fail Problem.no_such_row(name)
-  removed = replace(edit row, Row { items: [], layout: Layout.solid(0) })
+  removed = replace(edit row, Row { items: Frozen.of([]), layout: Layout.solid(0) })
   prove @rows.keys() == before.rows.keys()
   proof filters_by_key(@rows.entry_list(), name)
   @rows.retain((other, _) => other != name)
-  removed.items
+  removed.items.into_owned()
 }
 
 // Returns the rows' names, in the order that they were added.
@@ -252,7 +254,7 @@ pub fn Alignment.column_of(self, name: Str, position: Int) -> Int fails Problem 
   claim if succeeds { result == @where_is(name, position) and 0 <= result < @width }
 
   row = @row(name)
-  if not (0 <= position < row.items.size) { fail Problem.no_such_position(position) }
+  if not (0 <= position < row.layout.size) { fail Problem.no_such_position(position) }
   row.layout.column_of(position)
 }
 
@@ -351,8 +353,8 @@ pub fn Alignment.columns_of(self, name: Str, span: Span) -> Span fails Problem {
   }
 
   row = @row(name)
-  span.check_within(row.items.size)
-  start = if span.start < row.items.size { row.layout.column_of(span.start) } else { @width }
+  span.check_within(row.layout.size)
+  start = if span.start < row.layout.size { row.layout.column_of(span.start) } else { @width }
   Span(start, if span.start < span.end { row.layout.column_of(span.end - 1) + 1 } else { start })
 }
 

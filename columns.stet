@@ -43,10 +43,10 @@ fn Row.slice<T: Owned + Copy>(self, columns: Span) -> Row<T> {
   inside = @positions_in(columns)
   var placed = Layout.solid(0)
   placed.append(@layout, inside.start, inside.end, -columns.start)
-  Row { items: copy @items[inside.start..inside.end], layout: placed }
+  Row { items: Frozen.of(copy @items[inside.start..inside.end]), layout: placed }
 }
 
-fn Row.remove_columns(edit self, columns: Span) {
+fn Row.remove_columns<T: Owned + Copy>(edit self, columns: Span) {
   require columns.is_within(max_width)
   proved require @layout.size == @items.size
   claim @is_rest_of(old self, columns) and @layout.size == @items.size
@@ -56,8 +56,12 @@ fn Row.remove_columns(edit self, columns: Span) {
   var placed = Layout.solid(0)
   placed.append(@layout, 0, inside.start, 0)
   placed.append(@layout, inside.end, @layout.size, columns.start - columns.end)
-  @items.remove_range(inside.start, inside.end)
   @layout = placed
+
+  // Editing the items copies them if they're shared, so a row that loses none is left alone.
+  if inside.start < inside.end {
+    @items.edit_value(items => items.remove_range(inside.start, inside.end))
+  }
 }
 
 // This has just the given columns of the whole.

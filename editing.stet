@@ -115,7 +115,7 @@ pub fn Alignment.slide(edit self, name: Str, block: Span, distance: Int) -> igno
   claim if succeeds and block.start == block.end { result == 0 and identical(self, before) }
 
   edit row = @rows.get(name) else fail Problem.no_such_row(name)
-  block.check_within(row.items.size)
+  block.check_within(row.layout.size)
   if block.start == block.end { return 0 }
   edit placed = row.layout
   moved =

@@ -59,6 +59,14 @@ fn main() {
     rows.slide("a2", Span(start, start + 10), -5)
   })
 
+  var copies = List<Alignment<u8>>()
+  time("keep a copy", 10, () => {
+    copies.push(rows)
+    copies.size
+  })
+
+  // With no copy left, a cut has the items to itself.
+  copies.clear()
   time("join", 1, () => rows.join(other, "reference").width)
   time("cut", 10, () => rows.cut(Span(1000, 2000)).width)
 

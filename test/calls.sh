@@ -25,9 +25,10 @@ rows.slide_group(["a"], Span(0, 1), 1)
 rows.pack_group(["a"], Span(0, 3), :left)
 _ = rows.blank_columns(["a"])
 rows.drop_blank_columns(Span(0, 3))
-_ = rows.remove_row("a")'
+_ = [copy rows, copy rows].size'
 
 calls_that_copy='rows.add_padded("b", [make(1), make(0)], make(0))
+_ = rows.remove_row("a")
 _ = rows.column(0)
 _ = rows.padded("a", Span(0, 3), make(0))
 _ = rows.slice(Span(0, 1))

@@ -16,7 +16,8 @@ fn check_memory() {
 }
 
 fn edit_in_every_way(edit rows: Alignment<u8>, name: Str, edit copies: List<Alignment<u8>>) {
-  group = rows.names()
+  names = rows.names()
+  group = names.map(other => other[..])
   for step in 0..8 {
     copies.push(rows)
     match step {
