@@ -193,7 +193,8 @@ Throughout:
 - `==` is true just when the widths match, and each name has the same items in the same columns.
 - No index or sum in those calls goes out of range.
 
-The laws about several calls are in proved.stet.
+The laws about several calls are in proved.stet. `stet publish` proves the claims for any importer,
+so a program that trusts the package can assume them. test/publishing.sh checks that.
 
 ### Where the proofs stop
 

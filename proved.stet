@@ -58,24 +58,38 @@ pub fn pack_twice(
   once
 }
 
+// The next three lemmas say `every name`, because importers can't assume a lemma that takes a Str
+// and passes it to code.
+
 // No item overtakes another, lands on it, or falls off the edge.
-pub proof fn items_stay_in_order(rows: Alignment<Int>, name: Str, first: Int, second: Int) {
-  require rows.has(name), 0 <= first < second < rows.size_of(name)
-  claim 0 <= rows.column_of(name, first) < rows.column_of(name, second) < rows.width
+pub proof fn items_stay_in_order(rows: Alignment<Int>, first: Int, second: Int) {
+  claim every name: Text {
+    if rows.has(name) and 0 <= first < second < rows.size_of(name) {
+      0 <= rows.column_of(name, first) < rows.column_of(name, second) < rows.width
+    }
+  }
 }
 
 // A position that's carried to an item comes back to where it started.
-pub proof fn carries_back(rows: Alignment<Int>, source: Str, position: Int, target: Str) {
-  require rows.has(source), rows.has(target), 0 <= position < rows.size_of(source)
-  claim if rows.carry(source, position, target) is :item(faced) {
-    rows.carry(target, faced, source) is :item(back) and back == position
+pub proof fn carries_back(rows: Alignment<Int>, position: Int) {
+  claim every source: Text {
+    every target: Text {
+      if rows.has(source) and rows.has(target) and 0 <= position < rows.size_of(source) {
+        if rows.carry(source, position, target) is :item(faced) {
+          rows.carry(target, faced, source) is :item(back) and back == position
+        }
+      }
+    }
   }
 }
 
 // A span that's carried to its own row doesn't move, even if it's empty.
-pub proof fn carries_to_itself(rows: Alignment<Int>, name: Str, span: Span) {
-  require rows.has(name), 0 <= span.start <= span.end <= rows.size_of(name)
-  claim rows.carry_span(name, span, name) == span
+pub proof fn carries_to_itself(rows: Alignment<Int>, span: Span) {
+  claim every name: Text {
+    if rows.has(name) and 0 <= span.start <= span.end <= rows.size_of(name) {
+      rows.carry_span(name, span, name) == span
+    }
+  }
 }
 
 // A gap that was just opened can always be closed, and that puts the row's items back.

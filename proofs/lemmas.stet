@@ -80,7 +80,7 @@ pub proof fn equals_by_looks(a: Alignment<Int>, b: Alignment<Int>) {
 
 // A row's gaps say how many items it has, and where they are.
 pub proof fn gaps_place_items(a: Alignment<Int>, b: Alignment<Int>, name: Str) {
-  require a.has(name), b.has(name), a.width == b.width
+  require a.rows.has(name), b.rows.has(name), a.width == b.width
   require every column in 0..a.width { a.is_gap(name, column) == b.is_gap(name, column) }
   claim a.size_of(name) == b.size_of(name)
   claim every position in 0..a.size_of(name) {
