@@ -28,7 +28,7 @@ pub fn Alignment.blank_columns(self, group: [Str]) -> List<Span> fails Problem {
         == any done in group { not _rest.has(done) and not @is_gap(done, column) }
     }
 
-    add_blocks(edit blocks, @rows[name].layout)
+    add_blocks(edit blocks, @row(name).layout)
   }
 
   gaps_in(overlay(blocks, @width), @width)

@@ -212,7 +212,7 @@ fn Alignment.blanks_around(self, group: [Str], column: Size) -> Span fails Probl
 
 // Each of the group's names is a row's.
 pub spec fn Alignment.has_all(self, group: [Str]) -> Bool {
-  every name in group { @has(name) }
+  every name in group { @rows.has(name) }
 }
 
 // None of the group's rows has an item in the column.

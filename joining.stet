@@ -211,7 +211,7 @@ proof fn adds_no_meetings<T: Owned>(
   right: Alignment<T>,
   merged: Merged,
 ) {
-  require left.has(common), right.has(common)
+  require left.rows.has(common), right.rows.has(common)
   require merged.left.size == left.width, merged.right.size == right.width
   require merged.joins_just(
     left.rows[common].layout,
@@ -229,7 +229,9 @@ proof fn puts_left_first<T: Owned>(
   right: Alignment<T>,
   merged: Merged,
 ) {
-  require left.has(common), right.has(common), left.size_of(common) == right.size_of(common)
+  require left.rows.has(common),
+    right.rows.has(common),
+    left.size_of(common) == right.size_of(common)
   require merged.left.size == left.width, merged.right.size == right.width
   require every position in 0..=left.size_of(common) {
     merged.has_left_first(left.rows[common].layout, right.rows[common].layout, position)

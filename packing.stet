@@ -44,11 +44,19 @@ pub fn Alignment.pack_group(edit self, group: [Str], columns: Span, side: Side) 
           and any done in group { not _rest.has(done) and not @is_gap(done, column) })
     }
 
-    add_blocks(edit blocks, @rows[name].layout_in(columns))
+    add_blocks(edit blocks, @row(name).layout_in(columns))
   }
 
   filled = overlay(blocks, @width)
-  proof fits_in_span(before, group, columns, filled)
+
+  // This can't cite `fits_in_span`. A program that trusts the package assumes its lemmas, and then
+  // may not use one to prove a `proved require`, such as that of `Row.pack`.
+  prove filled.size <= columns.end - columns.start by {
+    if filled.size > 0 {
+      prove not filled.is_gap(filled.column(0)), not filled.is_gap(filled.column(filled.size - 1))
+    }
+  }
+
   start = match side {
     :left => columns.start
     :right => columns.end - filled.size
@@ -69,7 +77,8 @@ pub fn Alignment.pack_group(edit self, group: [Str], columns: Span, side: Side) 
 
     invariant if is_solid_from(filled, start) { identical(self, before) }
 
-    @rows[name].pack(columns, filled, start)
+    edit row = @rows.get(name) else fail Problem.no_such_row(name)
+    row.pack(columns, filled, start)
   }
 
   proof packs_group(self, before, group, columns, side, filled, start)

@@ -67,8 +67,8 @@ proof fn packs_group<T: Owned>(
     rows.differs_only_among(group, before)
   require start == if side is :left { columns.start } else { columns.end - filled.size }
   require every name in group {
-    rows.has(name)
-      and before.has(name)
+    rows.rows.has(name)
+      and before.rows.has(name)
       and rows.rows[name].is_pack_of(before.rows[name], columns, filled, start)
   }
 
