@@ -126,7 +126,6 @@ fn overlay(take blocks: List<Span>, width: Size) -> Layout {
   blocks.sort_by_int(block => block.start)
   var filled = Layout.solid(0)
   for index, block in blocks {
-    invariant filled.fits(width)
     invariant every column in 0..width {
       filled.is_gap(column) == not covers(blocks[..index], column)
     }

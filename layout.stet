@@ -174,6 +174,8 @@ pub fn Layout.gather(self, map: Layout) -> Layout {
 
     column = @column_of(moved.size)
     target = map.items_before(column)
+
+    // The column isn't one of the map's gaps, so the map has a position there.
     prove target < map.size and map.column(target) == column
     moved.push(target, min(@block_size(moved.size), map.block_size(target)))
   }

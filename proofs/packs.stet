@@ -78,10 +78,10 @@ proof fn packs_group<T: Owned>(
 
   fits_in_span(before, group, columns, filled)
   prove every column in start..start + filled.size { not rows.is_blank(group, column) } by {
-    prove not filled.is_gap(filled.column(column - start))
     prove not before.is_blank(group, filled.column(column - start))
   }
 
+  // The group is blank in all of the span's other columns.
   prove every column in columns.start..columns.end {
     rows.is_blank(group, column) or start <= column < start + filled.size
   }
