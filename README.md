@@ -194,7 +194,8 @@ Throughout:
 - No index or sum in those calls goes out of range.
 
 The laws about several calls are in proved.stet. `stet publish` proves the claims for any importer,
-so a program that trusts the package can assume them. test/publishing.sh checks that.
+so a program that trusts the package can assume them. Before you publish, run slow/publishing.sh,
+which checks that, and releases such a program. It takes too long to be among the other scripts.
 
 ### Where the proofs stop
 

@@ -1,5 +1,6 @@
 #!/bin/sh
 # Publishes the package to an empty folder, and checks that programs can rely on its proofs.
+# It takes over a minute, so the gate leaves it out. Run it from the package's folder.
 
 . test/importer.sh
 . "$package/test/calls.sh"
