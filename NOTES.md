@@ -1,10 +1,11 @@
 # Notes
 
 ## Open questions about the spec
-- **Is it acceptable that an alignment can't be a `const`, or hold items that have a `cleanup`?** Rule
-  16 needs copies to share their items, and Stet refuses both for anything that's shared in that
-  way. It also costs one allocation for each row that's added, sliced or cut, which is about 10 ns.
-  That only shows on very short rows, where those calls take about a fifth longer.
+- **Is the price of cheap copies acceptable?** Rule 16 needs copies to share their items, and it was
+  put ahead of keeping all else as it was. Stet then doesn't let an alignment be a `const`, or hold
+  items that have a `cleanup`. Adding, slicing or cutting also takes about 10 ns more for each row,
+  which only shows on very short rows, where it's about a fifth. README.md says when a call has to
+  copy shared items.
 
 ## Rules that must always hold
 1. Opening, closing or sliding never changes my rows' items or their order, and moves only the

@@ -116,9 +116,11 @@ column is a binary search of one row's runs, and a gap edit takes time in propor
 runs. On 20 rows of 5 million bases, with 100,000 runs in each, bench/main.stet takes under 1 µs to
 carry a position, about 0.15 ms for a gap edit, 15 ms for a cut, and 1.7 s to join two of them.
 
-A kept copy takes 16 bytes for each run of gaps, and a little for each row. For those 20 rows, that's
-32 MB and about 20 ms, and with no gaps it's about 3 KB. While a row's items are shared, with a copy
-or with a join's result, `remove_row` copies them, and so does a `cut` that takes any of them.
+A kept copy takes 16 bytes for each run of gaps, and a little for each row. For those 20 rows,
+that's 32 MB and about 20 ms, and with no gaps it's about 3 KB. While a row's items are shared, with
+a copy or with a join's result, `remove_row` copies them, and so does a `cut` that takes any of
+them. In JavaScript, Go or a server's request they may do that even if nothing shares the items, and
+in a request, adding a row copies them once too (`stet doc Frozen.of Frozen.into_owned`).
 
 A group's open, close or slide costs one gap edit for each row, so about 2 ms for all 20. Listing
 their blank columns sorts their runs, in 0.14 s, and dropping 100,000 runs of blank columns takes
