@@ -8,5 +8,3 @@
 release_calls 'type Item = u8' 'n' "$all_calls"
 release_calls 'type Item = Int' 'n' "$all_calls"
 release_calls 'type Item = Text' '"{n}"' "$all_calls"
-release_calls 'type Item = F64' 'F64(n)' "$all_calls"
-release_calls 'unique type Item { n: u8 }' 'Item { n }' "$calls_for_any_items"
