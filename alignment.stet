@@ -10,7 +10,8 @@ must only panic explicitly
 import ./layout { Layout }
 import ./merging { Merged, merge }
 
-part editing, groups, packing, columns, blanks, joining, proofs/lemmas, proofs/packs
+part rows, reading, carrying, editing, groups, packing, columns, blanks, joining
+part proofs/lemmas, proofs/packs
 
 // The most columns that an alignment can have, which is also the size of the largest List.
 pub const max_width = layout.max_width
@@ -76,136 +77,6 @@ pub fn Alignment.new() -> Alignment<T> {
   Alignment { width: 0, rows: Map() }
 }
 
-// Adds a row whose items fill the columns that `gaps` leaves free. The gaps go from left to right,
-// as `Alignment.gaps` returns them. If the row is shorter or longer than the others, whichever is
-// shorter gets gaps at its end.
-pub fn Alignment.add_row(edit self, name: Str, take items: List<T>, gaps: [Span] = [])
-    fails Problem {
-  spec length = (old items).size + total_size(gaps)
-
-  claim succeeds
-    == (not (old self).has(name) and can_go_among(gaps, (old items).size) and length <= max_width)
-  claim if fails problem {
-    match problem {
-      :duplicate_row(taken) => taken == name and (old self).has(name)
-      :bad_span(bad) => any index, gap in gaps {
-        gap == bad and not is_placeable(gaps, index, (old items).size)
-      }
-      :too_wide => any count in 0..=gaps.size {
-        (old items).size + total_size(gaps[..count]) > max_width
-      }
-      else => false
-    }
-  }
-
-  claim if fails { identical(self, old self) }
-  claim if gaps.is_empty() { fails == (old self).has(name) }
-  claim if succeeds {
-    identical(@rows[name].items, old items) and @differs_only_in(name, old self)
-  }
-
-  claim if succeeds { @names() == (old self).names() + [name] }
-  claim if succeeds {
-    @width == max(old @width, length) and every column in 0..@width {
-      @is_gap(name, column) == (column >= length or covers(gaps, column))
-    }
-  }
-
-  if @has(name) { fail Problem.duplicate_row(name) }
-  var placed = Layout.solid(0), column: Size = 0
-  for index, gap in gaps {
-    invariant placed.size <= items.size and placed.fits(column)
-    invariant column == if index == 0 { 0 } else { gaps[index - 1].end }
-    invariant column == placed.size + total_size(gaps[..index])
-    invariant column + items.size - placed.size <= max_width
-    invariant every done in 0..index { is_placeable(gaps, done, items.size) }
-    invariant every done in 0..index { gaps[done].end <= column }
-    invariant every done in 0..column { placed.is_gap(done) == covers(gaps[..index], done) }
-
-    // A gap can't overlap the one before it, or start beyond where the items can reach.
-    row_end = column + items.size - placed.size
-    if not (column <= gap.start <= row_end and gap.start <= gap.end) { fail Problem.bad_span(gap) }
-    if gap.end - gap.start > max_width - row_end { fail Problem.too_wide }
-    placed.push(column, gap.start - column)
-    column = gap.end
-  }
-
-  remaining = items.size - placed.size
-  placed.push(column, remaining)
-  @width = max(@width, column + remaining)
-  @rows[name] = Row { items: Frozen.of(items), layout: placed }
-}
-
-// Adds a row as `add_row` does, from cells in which `blank` stands for a gap, as '-' does in
-// "GA-T". A cell that equals the blank is always a gap, so use `add_row` if an item might.
-pub fn Alignment.add_padded<T: Owned + Copy + Equal>(edit self, name: Str, cells: [T], blank: T)
-    fails Problem {
-  claim succeeds == (not (old self).has(name) and blank == blank)
-  claim if fails {
-    if (old self).has(name) { fails :duplicate_row(name) } else { fails :bad_blank }
-  }
-
-  claim if fails { identical(self, old self) }
-  claim if succeeds {
-    @width == max(old @width, cells.size) and @differs_only_in(name, old self)
-  }
-
-  claim if succeeds { @names() == (old self).names() + [name] }
-  claim if succeeds {
-    identical(@rows[name].items, cells.filter(cell => cell != blank))
-  }
-
-  claim if succeeds {
-    every column in 0..@width {
-      if cells.get(column) is some(cell) and cell != blank {
-        @holds(name, column, cell)
-      } else {
-        @is_gap(name, column)
-      }
-    }
-  }
-
-  if @has(name) { fail Problem.duplicate_row(name) }
-
-  // No cell equals a NaN, so with that as the blank, every gap would be stored as an item.
-  if blank != blank { fail Problem.bad_blank }
-
-  var items = List<T>(), placed = Layout.solid(0)
-  for column, cell in cells {
-    invariant placed.size == items.size and placed.fits(column)
-    invariant every position, item in items { identical(cells[placed.column(position)], item) }
-    invariant every done in 0..column { placed.is_gap(done) == (cells[done] == blank) }
-
-    if cell != blank {
-      items.push(cell)
-      placed.push(column, 1)
-    }
-  }
-
-  @width = max(@width, cells.size)
-  @rows[name] = Row { items: Frozen.of(items), layout: placed }
-}
-
-// Removes a row and returns its items. The other rows and the width stay as they are. The items
-// are copied if another alignment still shares them.
-pub fn Alignment.remove_row<T: Owned + Copy>(edit self, name: Str) -> List<T> fails Problem {
-  spec before = old self
-
-  claim succeeds == before.has(name)
-  claim succeeds or fails :no_such_row(name)
-  claim if fails { identical(self, before) }
-  claim @width == before.width and not @has(name) and @differs_only_in(name, before)
-  claim if succeeds { identical(result, before.rows[name].items) }
-  claim @names() == before.names().filter(other => other != name)
-
-  edit row = @rows.get(name) else fail Problem.no_such_row(name)
-  removed = replace(edit row, Row { items: Frozen.of([]), layout: Layout.solid(0) })
-  prove @rows.keys() == before.rows.keys()
-  proof filters_by_key(@rows.entry_list(), name)
-  @rows.retain((other, _) => other != name)
-  removed.items.into_owned()
-}
-
 // Returns the rows' names, in the order that they were added.
 pub fn Alignment.names(self) -> List<Text> { @rows.keys() }
 
@@ -217,273 +88,12 @@ pub fn Alignment.has(self, name: Str) -> Bool {
 
 pub fn Alignment.all_columns(self) -> Span { Span(0, @width) }
 
-// Returns a row's items, without its gaps.
-pub fn Alignment.items(self, name: Str) -> [T] fails Problem {
-  from self
-  claim succeeds == @has(name)
-  claim succeeds or fails :no_such_row(name)
-  claim if succeeds { identical(result, @rows[name].items) }
-
-  @row(name).items
-}
-
-// Returns the columns of each run of gaps in a row, from left to right. With `items`, that's all it
-// takes to save the row.
-pub fn Alignment.gaps(self, name: Str) -> List<Span> fails Problem {
-  claim succeeds == @has(name)
-  claim succeeds or fails :no_such_row(name)
-  claim if succeeds {
-    every column in 0..@width { covers(result, column) == @is_gap(name, column) }
-  }
-
-  claim if succeeds { are_whole_runs(result, @width) }
-  claim if succeeds {
-    can_go_among(result, @size_of(name)) and @size_of(name) + total_size(result) == @width
-  }
-
-  gaps_in(@row(name).layout, @width)
-}
-
-// Returns the column that holds the item at a position.
-pub fn Alignment.column_of(self, name: Str, position: Int) -> Int fails Problem {
-  claim succeeds == (@has(name) and 0 <= position < @size_of(name))
-  claim if fails {
-    if @has(name) { fails :no_such_position(position) } else { fails :no_such_row(name) }
-  }
-
-  claim if succeeds { result == @where_is(name, position) and 0 <= result < @width }
-
-  row = @row(name)
-  if not (0 <= position < row.layout.size) { fail Problem.no_such_position(position) }
-  row.layout.column_of(position)
-}
-
-// Says what a row has in a column.
-pub fn Alignment.locate(self, name: Str, column: Int) -> Place fails Problem {
-  claim succeeds == (@has(name) and 0 <= column < @width)
-  claim if fails {
-    if @has(name) { fails :no_such_column(column) } else { fails :no_such_row(name) }
-  }
-
-  claim if succeeds { @is_place(name, column, result) }
-
-  row = @row(name)
-  @check_column(column)
-  row.locate(column)
-}
-
-// Returns what each row has in a column, in the order of `names`, with none for a gap.
-pub fn Alignment.column<T: Owned + Copy>(self, column: Int) -> List<T?> fails Problem {
-  claim succeeds == (0 <= column < @width)
-  claim succeeds or fails :no_such_column(column)
-  claim if succeeds {
-    result.size == @names().size and every index, name in @names() {
-      if result[index] is some(item) { @holds(name, column, item) } else { @is_gap(name, column) }
-    }
-  }
-
-  @check_column(column)
-  @rows.map((_, row) => {
-    if row.locate(column) is :item(position) { some(row.items[position]) } else { none }
-  })
-}
-
-// Carries a position in one row to the place that it faces in another.
-pub fn Alignment.carry(self, source: Str, position: Int, target: Str) -> Place fails Problem {
-  claim succeeds == (@has(source) and @has(target) and 0 <= position < @size_of(source))
-  claim if fails problem {
-    match problem {
-      :no_such_row(bad) => (bad == source or bad == target) and not @has(bad)
-      :no_such_position(bad) =>
-        bad == position and @has(source) and not (0 <= bad < @size_of(source))
-      else => false
-    }
-  }
-
-  claim if succeeds { @is_place(target, @where_is(source, position), result) }
-
-  @locate(target, @column_of(source, position))
-}
-
-// Carries a span of positions in one row to the items that another has in the same columns, from
-// that of the span's first item to that of its last. If those columns are all gaps, the result is
-// the empty span between the two items around them. An empty span stays empty, and keeps to the
-// left edge of the item at its position, or else to the alignment's end.
-pub fn Alignment.carry_span(self, source: Str, span: Span, target: Str) -> Span fails Problem {
-  claim succeeds == (@has(source) and @has(target) and span.is_within(@size_of(source)))
-  claim if fails problem {
-    match problem {
-      :no_such_row(bad) => (bad == source or bad == target) and not @has(bad)
-      :bad_span(bad) => bad == span and @has(source) and not bad.is_within(@size_of(source))
-      else => false
-    }
-  }
-
-  claim if succeeds and span.start < span.end {
-    result.is_within(@size_of(target)) and every position in 0..@size_of(target) {
-      (position < result.start) == (@where_is(target, position) < @where_is(source, span.start))
-        and (position < result.end)
-          == (@where_is(target, position) <= @where_is(source, span.end - 1))
-    }
-  }
-
-  claim if succeeds and span.start == span.end {
-    result.start == result.end
-      and result.is_within(@size_of(target))
-      and every position in 0..@size_of(target) {
-        (position < result.start) == (@where_is(target, position) < @left_edge(source, span.start))
-      }
-  }
-
-  @positions_in(target, @columns_of(source, span))
-}
-
-// Returns the columns that a span of positions covers, including any gaps between its items.
-pub fn Alignment.columns_of(self, name: Str, span: Span) -> Span fails Problem {
-  claim succeeds == (@has(name) and span.is_within(@size_of(name)))
-  claim if fails {
-    if @has(name) { fails :bad_span(span) } else { fails :no_such_row(name) }
-  }
-
-  claim if succeeds {
-    result.is_within(@width)
-      and result.start == @left_edge(name, span.start)
-      and result.end
-        == if span.start < span.end { @where_is(name, span.end - 1) + 1 } else { result.start }
-  }
-
-  row = @row(name)
-  span.check_within(row.layout.size)
-  start = if span.start < row.layout.size { row.layout.column_of(span.start) } else { @width }
-  Span(start, if span.start < span.end { row.layout.column_of(span.end - 1) + 1 } else { start })
-}
-
-// Returns the positions of the items that a row has in some columns.
-pub fn Alignment.positions_in(self, name: Str, columns: Span) -> Span fails Problem {
-  claim succeeds == (@has(name) and columns.is_within(@width))
-  claim if fails {
-    if @has(name) { fails :bad_span(columns) } else { fails :no_such_row(name) }
-  }
-
-  claim if succeeds {
-    result.is_within(@size_of(name)) and every position in 0..@size_of(name) {
-      result.has(position) == columns.has(@where_is(name, position))
-    }
-  }
-
-  row = @row(name)
-  columns.check_within(@width)
-  row.positions_in(columns)
-}
-
-// Returns what a row has in some columns, with `blank` for each gap. An item that equals the blank
-// looks like a gap here, and `add_padded` would take it for one.
-pub fn Alignment.padded<T: Owned + Copy>(self, name: Str, columns: Span, blank: T) -> List<T>
-    fails Problem {
-  claim terminates
-  claim succeeds == (@has(name) and columns.is_within(@width))
-  claim if fails {
-    if @has(name) { fails :bad_span(columns) } else { fails :no_such_row(name) }
-  }
-
-  claim if succeeds {
-    result.size == columns.end - columns.start and every position, item in @rows[name].items {
-      column = @where_is(name, position)
-      if columns.has(column) { identical(result[column - columns.start], item) }
-    }
-  }
-
-  claim if succeeds {
-    every offset, cell in result {
-      if @is_gap(name, columns.start + offset) { identical(cell, blank) }
-    }
-  }
-
-  row = @row(name)
-  columns.check_within(@width)
-  positions = row.positions_in(columns)
-  var cells = List<T>(), position = positions.start
-  cells.reserve_exact(columns.end - columns.start)
-  while position < positions.end {
-    invariant cells.size
-      == if position == positions.start {
-        0
-      } else {
-        row.layout.gap_start(position) - columns.start
-      }
-
-    invariant every done in positions.start..position {
-      identical(cells[row.layout.column(done) - columns.start], row.items[done])
-    }
-
-    invariant every offset, cell in cells {
-      if row.layout.is_gap(columns.start + offset) { identical(cell, blank) }
-    }
-
-    decreases positions.end - position
-
-    count = min(row.layout.block_size(position), positions.end - position)
-    cells.grow_to(row.layout.column_of(position) - columns.start, blank)
-    prove every offset in cells.size..cells.size + count {
-      not row.layout.is_gap(columns.start + offset)
-    } by {
-      prove row.layout.column(position + offset - cells.size) == columns.start + offset
-    }
-
-    cells.extend(row.items[position..position + count])
-    position += count
-  }
-
-  cells.grow_to(columns.end - columns.start, blank)
-  cells
-}
-
 fn Alignment.row(self, name: Str) -> edit Row<T> fails Problem {
   @rows.get(name) else fail Problem.no_such_row(name)
 }
 
 fn Alignment.check_column(self, column: Int) {
   if not (0 <= column < @width) { fail Problem.no_such_column(column) }
-}
-
-fn Row.locate(self, column: Size) -> Place {
-  next = @layout.items_before(column)
-  has_next = next < @layout.size
-  if has_next and @layout.column_of(next) == column { return :item(next) }
-  :gap(if next > 0 { next - 1 } else { none }, if has_next { next } else { none })
-}
-
-fn Row.positions_in(self, columns: Span) -> Span {
-  require columns.is_within(max_width)
-  claim every position in 0..@layout.size {
-    (position < result.start) == (@layout.column(position) < columns.start)
-      and (position < result.end) == (@layout.column(position) < columns.end)
-  }
-
-  Span(@layout.items_before(columns.start), @layout.items_before(columns.end))
-}
-
-// Returns a layout's runs of gaps, including any that's left at the end of `width` columns.
-fn gaps_in(placed: Layout, width: Size) -> List<Span> {
-  proved require placed.fits(width)
-  claim every column in 0..width { covers(result, column) == placed.is_gap(column) }
-  claim are_whole_runs(result, width)
-  claim can_go_among(result, placed.size) and placed.size + total_size(result) == width
-  claim every position in 0..placed.size {
-    placed.column(position) == position + size_before(result, placed.column(position))
-  }
-
-  var gaps = List<Span>()
-  placed.each_gap((start, end) => {
-    // The list follows the stored runs one for one.
-    invariant are_first_runs(gaps, placed)
-
-    gaps.push(Span(start, end))
-  })
-
-  if placed.end() < width { gaps.push(Span(placed.end(), width)) }
-  proof lists_every_gap(gaps, placed, width)
-  gaps
 }
 
 // Other claims are written in terms of these two, so each has its own to hold its meaning.
