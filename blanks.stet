@@ -141,11 +141,6 @@ fn overlay(take blocks: List<Span>, width: Size) -> Layout {
   filled
 }
 
-// The number of columns in those of the runs that are to the left of a column.
-pub spec fn size_before(runs: [Span], column: Int) -> Int {
-  runs.sum(run => if run.end <= column { run.end - run.start } else { 0 })
-}
-
 spec fn are_within(blocks: [Span], width: Int) -> Bool {
   every block in blocks { 0 <= block.start <= block.end <= width }
 }

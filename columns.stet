@@ -63,44 +63,3 @@ fn Row.remove_columns<T: Owned + Copy>(edit self, columns: Span) {
     @items.edit_value(items => items.remove_range(inside.start, inside.end))
   }
 }
-
-// This has just the given columns of the whole.
-pub spec fn Alignment.is_part_of(self, whole: Alignment<T>, columns: Span) -> Bool {
-  @width == columns.end - columns.start and every name: Text {
-    @has(name) == whole.has(name)
-      and if @has(name) { @rows[name].is_part_of(whole.rows[name], columns) }
-  }
-}
-
-// This has all of the whole's columns except the given ones.
-pub spec fn Alignment.is_rest_of(self, whole: Alignment<T>, columns: Span) -> Bool {
-  @width == whole.width - (columns.end - columns.start) and every name: Text {
-    @has(name) == whole.has(name)
-      and if @has(name) { @rows[name].is_rest_of(whole.rows[name], columns) }
-  }
-}
-
-spec fn Row.is_part_of(self, whole: Row<T>, columns: Span) -> Bool {
-  if not columns.is_within(max_width) { return false }
-  Span { start, end } = whole.positions_in(columns)
-  start <= end <= whole.items.size
-    and identical(@items, whole.items[start..end])
-    and every position in 0..@items.size {
-      @layout.column(position) == whole.layout.column(start + position) - columns.start
-    }
-}
-
-spec fn Row.is_rest_of(self, whole: Row<T>, columns: Span) -> Bool {
-  if not columns.is_within(max_width) { return false }
-  Span { start, end } = whole.positions_in(columns)
-  start <= end <= whole.items.size
-    and identical(@items, whole.items[..start] + whole.items[end..])
-    and every position in 0..@items.size {
-      @layout.column(position)
-        == if position < start {
-          whole.layout.column(position)
-        } else {
-          whole.layout.column(position + end - start) - (columns.end - columns.start)
-        }
-    }
-}

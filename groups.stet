@@ -210,63 +210,6 @@ fn Alignment.blanks_around(self, group: [Str], column: Size) -> Span fails Probl
   blanks
 }
 
-// Each of the group's names is a row's.
-pub spec fn Alignment.has_all(self, group: [Str]) -> Bool {
-  every name in group { @rows.has(name) }
-}
-
-// None of the group's rows has an item in the column.
-pub spec fn Alignment.is_blank(self, group: [Str], column: Int) -> Bool {
-  every name in group { @is_gap(name, column) }
-}
-
-// None of the group's rows has an item in the columns start..end.
-pub spec fn Alignment.has_none_in(self, group: [Str], start: Int, end: Int) -> Bool {
-  every name in group {
-    every position in 0..@size_of(name) { not (start <= @where_is(name, position) < end) }
-  }
-}
-
-// The column is past an edge, or has an item of the group that isn't in the block's columns.
-spec fn Alignment.is_in_the_way(self, group: [Str], block: Span, column: Int) -> Bool {
-  not (0 <= column < @width) or not (block.has(column) or @is_blank(group, column))
-}
-
-// Every row outside the group has the same items in the same columns.
-pub spec fn Alignment.differs_only_among(self, group: [Str], before: Alignment<T>) -> Bool {
-  every other: Text {
-    group.has(other) or identical(@rows.get(other), before.rows.get(other))
-  }
-}
-
-// Of any two of the group's items, the same one is to the left as before, or they share a column in
-// both.
-pub spec fn Alignment.keeps_group_lined_up(self, group: [Str], before: Alignment<T>) -> Bool {
-  every a in group {
-    every b in group {
-      every p in 0..before.size_of(a) {
-        every q in 0..before.size_of(b) {
-          (@where_is(a, p) < @where_is(b, q)) == (before.where_is(a, p) < before.where_is(b, q))
-        }
-      }
-    }
-  }
-}
-
-// The items that a row had in some columns have moved by a distance, and its others haven't moved.
-pub spec fn Alignment.has_moved(
-  self,
-  name: Str,
-  columns: Span,
-  distance: Int,
-  before: Alignment<T>,
-) -> Bool {
-  every position in 0..before.size_of(name) {
-    was = before.where_is(name, position)
-    @where_is(name, position) == if columns.has(was) { was + distance } else { was }
-  }
-}
-
 // The group's rows have moved, except for those that are waiting, and no other row has.
 spec fn Alignment.is_partway(
   self,

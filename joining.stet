@@ -112,78 +112,6 @@ fn Alignment.add_rows_of<T: Owned + Copy>(edit self, side: Alignment<T>, map: La
   }
 }
 
-// Two rows agree up to a position, and there they have different items or just one of them ends.
-spec fn first_differ_at<T: Owned + Copy + Equal>(a: [T], b: [T], position: Int) -> Bool {
-  0 <= position <= min(a.size, b.size)
-    and a[..position] == b[..position]
-    and a.get(position) != b.get(position)
-}
-
-// Of any two items in `side`, the same one is to the left here, or they share a column in both.
-pub spec fn Alignment.lines_up_as(self, side: Alignment<T>) -> Bool {
-  every a, row_a in side.rows {
-    every b, row_b in side.rows {
-      every p in 0..row_a.items.size {
-        every q in 0..row_b.items.size {
-          (@where_is(a, p) < @where_is(b, q)) == (side.where_is(a, p) < side.where_is(b, q))
-        }
-      }
-    }
-  }
-}
-
-// An item from each side share a column only if both faced the same item of the common row.
-pub spec fn Alignment.meets_only_at(
-  self,
-  common: Str,
-  left: Alignment<T>,
-  right: Alignment<T>,
-) -> Bool {
-  every a, row_a in left.rows {
-    every b, row_b in right.rows {
-      every p in 0..row_a.items.size {
-        every q in 0..row_b.items.size {
-          if @where_is(a, p) == @where_is(b, q) {
-            any shared_item in 0..left.size_of(common) {
-              left.where_is(common, shared_item) == left.where_is(a, p)
-                and right.where_is(common, shared_item) == right.where_is(b, q)
-            }
-          }
-        }
-      }
-    }
-  }
-}
-
-// If an item from each side faced the same gap in the common row, the left side's comes first.
-pub spec fn Alignment.has_left_first(
-  self,
-  common: Str,
-  left: Alignment<T>,
-  right: Alignment<T>,
-) -> Bool {
-  every a, row_a in left.rows {
-    every b, row_b in right.rows {
-      every p in 0..row_a.items.size {
-        every q in 0..row_b.items.size {
-          every next in 0..=left.size_of(common) {
-            if left.is_in_gap(common, next, left.where_is(a, p))
-                and right.is_in_gap(common, next, right.where_is(b, q)) {
-              @where_is(a, p) < @where_is(b, q)
-            }
-          }
-        }
-      }
-    }
-  }
-}
-
-// The column is one of the gaps just before a row's item, or at its end if the position is its
-// size.
-spec fn Alignment.is_in_gap(self, name: Str, position: Int, column: Int) -> Bool {
-  @left_edge(name, position) - @gap_before(name, position) <= column < @left_edge(name, position)
-}
-
 spec fn Row.is_spread_of(self, source: Row<T>, map: Layout) -> Bool {
   identical(@items, source.items) and every position in 0..@items.size {
     @layout.column(position) == map.column(source.layout.column(position))

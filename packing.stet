@@ -127,26 +127,6 @@ fn Row.pack(edit self, columns: Span, filled: Layout, start: Int) {
   @layout = placed
 }
 
-// The items that were in the columns still are, and no other item has moved.
-pub spec fn Alignment.differs_only_within(self, columns: Span, before: Alignment<T>) -> Bool {
-  every name: Text {
-    every position in 0..before.size_of(name) {
-      was = before.where_is(name, position)
-      now = @where_is(name, position)
-      if columns.has(was) { columns.has(now) } else { now == was }
-    }
-  }
-}
-
-// None of the group's items in the columns can take a step toward the side, since it would leave
-// them, or enter one where the group has an item.
-pub spec fn Alignment.is_packed(self, group: [Str], columns: Span, side: Side) -> Bool {
-  every column in columns.start..columns.end {
-    next = if side is :left { column - 1 } else { column + 1 }
-    @is_blank(group, column) or not (columns.start <= next < columns.end and @is_blank(group, next))
-  }
-}
-
 // Each item that was in one of `filled`'s columns is now as far from `start` as that column is
 // along `filled`.
 spec fn Row.is_pack_of(self, before: Row<T>, columns: Span, filled: Layout, start: Int) -> Bool {
