@@ -2,6 +2,22 @@
 //
 // A row is known by its name. A *position* counts a row's own items, and a *column* counts its gaps
 // too. Both start at 0. A call that fails changes nothing.
+//
+// This file has the types, and the lookups and checks that the calls share. The rest is in:
+//
+//   rows.stet         adding and removing rows
+//   reading.stet      reading items, gaps and cells
+//   carrying.stet     going between positions and columns, and from row to row
+//   editing.stet      opening, closing and sliding in one row
+//   groups.stet       the same in a group of rows
+//   packing.stet      packing a group
+//   columns.stet      slicing and cutting
+//   blanks.stet       finding and dropping blank columns
+//   joining.stet      joining two alignments, with merging.stet to merge their columns
+//   layout.stet       how one row's gaps are stored
+//   definitions.stet  the definitions that the calls' claims are written in
+//   proofs/           lemmas, and the definitions that only proofs use, in a file for each subject
+//   proved.stet       the laws about several calls
 
 pub module
 
@@ -11,7 +27,8 @@ import ./layout { Layout }
 import ./merging { Merged, merge }
 
 part rows, reading, carrying, editing, groups, packing, columns, blanks, joining
-part definitions, proofs/lemmas, proofs/packs
+part definitions
+part proofs/rows, proofs/reading, proofs/groups, proofs/packing, proofs/joining, proofs/equality
 
 // The most columns that an alignment can have, which is also the size of the largest List.
 pub const max_width = layout.max_width
@@ -92,8 +109,33 @@ fn Alignment.row(self, name: Str) -> edit Row<T> fails Problem {
   @rows.get(name) else fail Problem.no_such_row(name)
 }
 
+// Returns each of a group's names once.
+fn Alignment.members(self, group: [Str]) -> Set<Str> fails Problem {
+  from group
+  claim succeeds == @has_all(group)
+  claim if fails problem {
+    problem is :no_such_row(bad) and group.has(bad) and not @has(bad)
+  }
+
+  claim if succeeds {
+    every name: Str { result.has(name) == group.has(name) }
+  }
+
+  for name in group {
+    if not @has(name) { fail Problem.no_such_row(name) }
+  }
+
+  Set.of(group)
+}
+
 fn Alignment.check_column(self, column: Int) {
   if not (0 <= column < @width) { fail Problem.no_such_column(column) }
+}
+
+// A run of gaps can start at any column, or just after the last one.
+fn check_run(column: Int, count: Int, width: Size) {
+  if not (0 <= column <= width) { fail Problem.no_such_column(column) }
+  if count < 0 { fail Problem.negative_count(count) }
 }
 
 // Other claims are written in terms of these two, so each has its own to hold its meaning.

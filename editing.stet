@@ -132,9 +132,3 @@ pub fn Alignment.slide(edit self, name: Str, block: Span, distance: Int) -> igno
 
   moved
 }
-
-// A run of gaps can start at any column, or just after the last one.
-fn check_run(column: Int, count: Int, width: Size) {
-  if not (0 <= column <= width) { fail Problem.no_such_column(column) }
-  if count < 0 { fail Problem.negative_count(count) }
-}

@@ -167,25 +167,6 @@ pub fn Alignment.slide_group(edit self, group: [Str], columns: Span, distance: I
   moved
 }
 
-// Returns each of a group's names once.
-fn Alignment.members(self, group: [Str]) -> Set<Str> fails Problem {
-  from group
-  claim succeeds == @has_all(group)
-  claim if fails problem {
-    problem is :no_such_row(bad) and group.has(bad) and not @has(bad)
-  }
-
-  claim if succeeds {
-    every name: Str { result.has(name) == group.has(name) }
-  }
-
-  for name in group {
-    if not @has(name) { fail Problem.no_such_row(name) }
-  }
-
-  Set.of(group)
-}
-
 // Returns the columns between a group's last item before a column and its next one, which may be in
 // that column. Where it has no such item, they reach to the edge.
 fn Alignment.blanks_around(self, group: [Str], column: Size) -> Span fails Problem {
@@ -208,22 +189,4 @@ fn Alignment.blanks_around(self, group: [Str], column: Size) -> Span fails Probl
   }
 
   blanks
-}
-
-// The group's rows have moved, except for those that are waiting, and no other row has.
-spec fn Alignment.is_partway(
-  self,
-  group: [Str],
-  waiting: SpecSet<Str>,
-  columns: Span,
-  distance: Int,
-  before: Alignment<T>,
-) -> Bool {
-  every name: Text {
-    if group.has(name) and not waiting.has(name) {
-      @has_moved(name, columns, distance, before)
-    } else {
-      identical(@rows.get(name), before.rows.get(name))
-    }
-  }
 }

@@ -3,7 +3,7 @@
 // Only the gaps are stored, as runs. The gaps after the last item aren't stored at all, since they
 // reach to the alignment's edge, wherever that is.
 
-part proofs/runs
+part proofs/layout
 
 // The largest Size. Columns are numbered below it, so sums of a few of them can't overflow.
 pub const max_width = 1 << 56
@@ -271,13 +271,5 @@ spec fn is_rising(runs: [Run]) -> Bool {
     every i in 0..j {
       runs[i].position < runs[j].position and runs[i].total < runs[j].total
     }
-  }
-}
-
-// Items keep their order, and no two share a column.
-pub proof fn stays_in_order(layout: Layout, first: Int, second: Int) {
-  about layout.column(first), layout.column(second)
-  claim if first <= second {
-    layout.column(second) - layout.column(first) >= second - first
   }
 }

@@ -126,19 +126,3 @@ fn Row.pack(edit self, columns: Span, filled: Layout, start: Int) {
   placed.append(@layout, inside.end, @layout.size, 0)
   @layout = placed
 }
-
-// Each item that was in one of `filled`'s columns is now as far from `start` as that column is
-// along `filled`.
-spec fn Row.is_pack_of(self, before: Row<T>, columns: Span, filled: Layout, start: Int) -> Bool {
-  identical(@items, before.items)
-    and @layout.size == before.layout.size
-    and every position in 0..@layout.size {
-      was = before.layout.column(position)
-      now = @layout.column(position)
-      if columns.start <= was < columns.end {
-        0 <= now - start < filled.size and filled.column(now - start) == was
-      } else {
-        now == was
-      }
-    }
-}

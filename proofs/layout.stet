@@ -1,6 +1,14 @@
-// Lemmas about how a layout's runs and its columns decide each other.
+// Lemmas about layout.stet, most of which say how a layout's runs and columns decide each other.
 
 part of layout
+
+// Items keep their order, and no two share a column.
+pub proof fn stays_in_order(layout: Layout, first: Int, second: Int) {
+  about layout.column(first), layout.column(second)
+  claim if first <= second {
+    layout.column(second) - layout.column(first) >= second - first
+  }
+}
 
 // Up to the last item, the gaps are just the columns that are in a run.
 pub proof fn gaps_are_in_runs(layout: Layout, column: Int) {
