@@ -71,7 +71,8 @@ Problem is Shown {
   }
 }
 
-// An alignment's copies share its items, so each only has its own names and gaps.
+// An alignment's copies share its items, so each only has its own names and gaps. Code counts a
+// row's items by `layout.size`, which equals `items.size` and doesn't have to follow the pointer.
 type Row<T: Owned> { items: Frozen<List<T>>, layout: Layout }
 
 Row is Equal
@@ -97,6 +98,7 @@ pub fn Alignment.new() -> Alignment<T> {
 // Returns the rows' names, in the order that they were added.
 pub fn Alignment.names(self) -> List<Text> { @rows.keys() }
 
+// Says whether there's a row with this name.
 pub fn Alignment.has(self, name: Str) -> Bool {
   claim result == any other, _ in @rows { other == name }
 
@@ -105,6 +107,10 @@ pub fn Alignment.has(self, name: Str) -> Bool {
 
 pub fn Alignment.all_columns(self) -> Span { Span(0, @width) }
 
+// Code looks up a row by this, even one that `members` has just checked, where it can't fail.
+// `@rows[name]` would be a guard, and an importer's release has to prove each guard again for its
+// own items, with fewer claims to go on. That has failed where every proof here passed, and only
+// the scripts that release an importing program show it.
 fn Alignment.row(self, name: Str) -> edit Row<T> fails Problem {
   @rows.get(name) else fail Problem.no_such_row(name)
 }

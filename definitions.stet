@@ -1,5 +1,10 @@
 // The definitions that the calls' claims are written in. Importers' claims use the public ones too,
 // so those have to keep their names and their meanings.
+//
+// A definition or a lemma that's given a name, or a group of them, asks `rows.has` and not `has`.
+// Passing its own Str to the package's code would prove it only "for values that code can hold",
+// and importers can't assume such a claim. A name from `every name: Text` can go to any call.
+// test/assumable.sh checks this.
 
 part of alignment
 

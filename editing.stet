@@ -30,7 +30,7 @@ pub fn Alignment.open_gap(edit self, name: Str, column: Int, count: Int = 1) fai
     }
   }
 
-  edit row = @rows.get(name) else fail Problem.no_such_row(name)
+  edit row = @row(name)
   check_run(column, count, @width)
   end = max(row.layout.end(), column)
   if count > max_width - end { fail Problem.too_wide }
@@ -76,7 +76,7 @@ pub fn Alignment.close_gap(edit self, name: Str, column: Int, count: Int = 1) fa
     }
   }
 
-  edit row = @rows.get(name) else fail Problem.no_such_row(name)
+  edit row = @row(name)
   check_run(column, count, @width)
   if count > @width - column { fail Problem.no_such_column(@width) }
   inside = row.positions_in(Span(column, column + count))
@@ -114,7 +114,7 @@ pub fn Alignment.slide(edit self, name: Str, block: Span, distance: Int) -> igno
 
   claim if succeeds and block.start == block.end { result == 0 and identical(self, before) }
 
-  edit row = @rows.get(name) else fail Problem.no_such_row(name)
+  edit row = @row(name)
   block.check_within(row.layout.size)
   if block.start == block.end { return 0 }
   edit placed = row.layout

@@ -63,7 +63,7 @@ pub fn Alignment.join<T: Owned + Copy + Equal>(
     if name != common and @has(name) { fail Problem.duplicate_row(name) }
   }
 
-  if @width + other.width - left.items.size > max_width { fail Problem.too_wide }
+  if @width + other.width - left.layout.size > max_width { fail Problem.too_wide }
   merged = merge(left.layout, @width, right.layout, other.width)
   var joined = Alignment<T> { width: merged.width, rows: Map() }
   joined.add_rows_of(self, merged.left)
@@ -102,13 +102,13 @@ fn Alignment.add_rows_of<T: Owned + Copy>(edit self, side: Alignment<T>, map: La
         + side.rows.keys()[..side.rows.size - _rest.size()].filter(done => not (old self).has(done))
     invariant every done: Text {
       if side.has(done) and not _rest.has(done) and not (old self).has(done) {
-        @rows.has(done) and @rows[done].is_spread_of(side.rows[done], map)
+        @has(done) and @rows[done].is_spread_of(side.rows[done], map)
       } else {
         identical(@rows.get(done), (old @rows).get(done))
       }
     }
 
-    if not @rows.has(name) {
+    if not @has(name) {
       @rows[name] = Row { items: row.items, layout: row.layout.spread(map) }
     }
   }

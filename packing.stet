@@ -77,8 +77,7 @@ pub fn Alignment.pack_group(edit self, group: [Str], columns: Span, side: Side) 
 
     invariant if is_solid_from(filled, start) { identical(self, before) }
 
-    edit row = @rows.get(name) else fail Problem.no_such_row(name)
-    row.pack(columns, filled, start)
+    @row(name).pack(columns, filled, start)
   }
 
   proof packs_group(self, before, group, columns, side, filled, start)

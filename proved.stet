@@ -58,8 +58,7 @@ pub fn pack_twice(
   once
 }
 
-// The next three lemmas say `every name`, because importers can't assume a lemma that takes a Str
-// and passes it to code.
+// The next three lemmas say `every name`, for the reason at the top of definitions.stet.
 
 // No item overtakes another, lands on it, or falls off the edge.
 pub proof fn items_stay_in_order(rows: Alignment<Int>, first: Int, second: Int) {

@@ -124,10 +124,10 @@ pub fn Alignment.remove_row<T: Owned + Copy>(edit self, name: Str) -> List<T> fa
   claim if succeeds { identical(result, before.rows[name].items) }
   claim @names() == before.names().filter(other => other != name)
 
-  edit row = @rows.get(name) else fail Problem.no_such_row(name)
-  removed = replace(edit row, Row { items: Frozen.of([]), layout: Layout.solid(0) })
-  prove @rows.keys() == before.rows.keys()
+  // Only `retain` keeps the other rows in order, and it doesn't return what it drops. So this keeps
+  // a pointer to the items, and takes them out of it once the row has let go of them.
+  items = copy @row(name).items
   proof filters_by_key(@rows.entry_list(), name)
   @rows.retain((other, _) => other != name)
-  removed.items.into_owned()
+  items.into_owned()
 }
