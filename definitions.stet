@@ -31,8 +31,7 @@ pub spec fn Alignment.end_of(self, name: Str) -> Int {
 // The number of gaps just before a row's item, or at the row's end if the position is its size.
 pub spec fn Alignment.gap_before(self, name: Str, position: Int) -> Int {
   start = if position == 0 { 0 } else { @where_is(name, position - 1) + 1 }
-  end = if position == @size_of(name) { @width } else { @where_is(name, position) }
-  end - start
+  @left_edge(name, position) - start
 }
 
 // The column is one of the gaps just before a row's item, or at its end if the position is its
@@ -170,9 +169,7 @@ pub spec fn Alignment.differs_only_among(self, group: [Str], before: Alignment<T
 
 // Every row but one has the same items in the same columns.
 pub spec fn Alignment.differs_only_in(self, name: Str, before: Alignment<T>) -> Bool {
-  every other: Text {
-    other == name or identical(@rows.get(other), before.rows.get(other))
-  }
+  @differs_only_among([name], before)
 }
 
 // The items that were in the columns still are, and no other item has moved.
@@ -200,29 +197,26 @@ pub spec fn Alignment.has_moved(
   }
 }
 
-// Of any two items in `side`, the same one is to the left here, or they share a column in both.
+// Every two of `side`'s rows are lined up here as they are there.
 pub spec fn Alignment.lines_up_as(self, side: Alignment<T>) -> Bool {
-  every a, row_a in side.rows {
-    every b, row_b in side.rows {
-      every p in 0..row_a.items.size {
-        every q in 0..row_b.items.size {
-          (@where_is(a, p) < @where_is(b, q)) == (side.where_is(a, p) < side.where_is(b, q))
-        }
-      }
-    }
+  every a, _ in side.rows {
+    every b, _ in side.rows { @keeps_pair_lined_up(a, b, side) }
   }
 }
 
-// Of any two of the group's items, the same one is to the left as before, or they share a column in
-// both.
+// Every two of the group's rows are lined up as they were.
 pub spec fn Alignment.keeps_group_lined_up(self, group: [Str], before: Alignment<T>) -> Bool {
   every a in group {
-    every b in group {
-      every p in 0..before.size_of(a) {
-        every q in 0..before.size_of(b) {
-          (@where_is(a, p) < @where_is(b, q)) == (before.where_is(a, p) < before.where_is(b, q))
-        }
-      }
+    every b in group { @keeps_pair_lined_up(a, b, before) }
+  }
+}
+
+// An item of row a is left of one of row b just when it was before. The two definitions above ask
+// this in both orders, so items also share a column just when they did before.
+spec fn Alignment.keeps_pair_lined_up(self, a: Str, b: Str, before: Alignment<T>) -> Bool {
+  every p in 0..before.size_of(a) {
+    every q in 0..before.size_of(b) {
+      (@where_is(a, p) < @where_is(b, q)) == (before.where_is(a, p) < before.where_is(b, q))
     }
   }
 }

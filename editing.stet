@@ -24,10 +24,8 @@ pub fn Alignment.open_gap(edit self, name: Str, column: Int, count: Int = 1) fai
   claim @names() == before.names()
   claim @has_items_of(before) and @differs_only_in(name, before)
   claim if succeeds {
-    @width == max(before.width, needed) and every position in 0..@size_of(name) {
-      was = before.where_is(name, position)
-      @where_is(name, position) == if was < column { was } else { was + count }
-    }
+    @width == max(before.width, needed)
+      and @has_moved(name, Span(column, before.width), count, before)
   }
 
   edit row = @row(name)
@@ -69,12 +67,7 @@ pub fn Alignment.close_gap(edit self, name: Str, column: Int, count: Int = 1) fa
   claim if fails { identical(self, before) }
   claim @names() == before.names()
   claim @has_items_of(before) and @differs_only_in(name, before) and @width == before.width
-  claim if succeeds {
-    every position in 0..@size_of(name) {
-      was = before.where_is(name, position)
-      @where_is(name, position) == if was < column { was } else { was - count }
-    }
-  }
+  claim if succeeds { @has_moved(name, Span(column, before.width), -count, before) }
 
   edit row = @row(name)
   check_run(column, count, @width)

@@ -161,7 +161,14 @@ pub fn Alignment.slide_group(edit self, group: [Str], columns: Span, distance: I
     invariant @names() == before.names() and @has_items_of(before) and @width == before.width
     invariant @is_partway(group, _rest, columns, moved, before)
 
-    @slide(name, @positions_in(name, columns), moved)
+    block = @positions_in(name, columns)
+
+    // The row has room for the whole slide. Without this step, the proof takes a long search.
+    prove if block.start < block.end {
+      -@gap_before(name, block.start) <= moved <= @gap_before(name, block.end)
+    }
+
+    @slide(name, block, moved)
   }
 
   moved

@@ -43,12 +43,11 @@ proof fn lists_every_gap(gaps: [Span], placed: Layout, width: Size) {
     if column < placed.end() { layout.gaps_are_in_runs(placed, column) }
   }
 
-  claim every index, gap in gaps {
-    (gaps.get(index - 1)?.end else -1) < gap.start < gap.end <= width
-  }
-
-  claim every index in 0..gaps.size { is_placeable(gaps, index, placed.size) } by {
-    adds_up_runs(gaps, placed, width, index)
+  claim are_whole_runs(gaps, width)
+  claim can_go_among(gaps, placed.size) by {
+    prove every index in 0..gaps.size { is_placeable(gaps, index, placed.size) } by {
+      adds_up_runs(gaps, placed, width, index)
+    }
   }
 
   claim placed.size + total_size(gaps) == width
