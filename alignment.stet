@@ -13,10 +13,11 @@
 //   packing.stet      packing a group
 //   columns.stet      slicing and cutting
 //   blanks.stet       finding and dropping blank columns
+//   overlaying.stet   finding the columns that some rows fill, for a pack and for blanks.stet
 //   joining.stet      joining two alignments, with merging.stet to merge their columns
 //   layout.stet       how one row's gaps are stored
-//   definitions.stet  the definitions that the calls' claims are written in
-//   proofs/           lemmas, and the definitions that only proofs use, in a file for each subject
+//   definitions.stet  the definitions that the code's claims and invariants are written in
+//   proofs/           lemmas, with any definitions that only they use, in a file for each subject
 //   proved.stet       the laws about several calls
 
 pub module
@@ -26,9 +27,9 @@ must only panic explicitly
 import ./layout { Layout }
 import ./merging { Merged, merge }
 
-part rows, reading, carrying, editing, groups, packing, columns, blanks, joining
+part rows, reading, carrying, editing, groups, packing, columns, blanks, overlaying, joining
 part definitions
-part proofs/rows, proofs/reading, proofs/groups, proofs/packing, proofs/joining, proofs/equality
+part proofs/rows, proofs/reading, proofs/packing, proofs/joining, proofs/equality
 
 // The most columns that an alignment can have, which is also the size of the largest List.
 pub const max_width = layout.max_width

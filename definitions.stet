@@ -1,10 +1,14 @@
-// The definitions that the calls' claims are written in. Importers' claims use the public ones too,
-// so those have to keep their names and their meanings.
+// The definitions that the code's claims and invariants are written in. Importers' claims use the
+// public ones too, so those have to keep their names and their meanings.
 //
 // A definition or a lemma that's given a name, or a group of them, asks `rows.has` and not `has`.
 // Passing its own Str to the package's code would prove it only "for values that code can hold",
 // and importers can't assume such a claim. A name from `every name: Text` can go to any call.
 // test/assumable.sh checks this.
+//
+// None of these can move to proofs/. A program that trusts the published package assumes what's in
+// that folder, and then can't be released if a `proved require` rests on a definition or a lemma
+// there. Only slow/publishing.sh checks this.
 
 part of alignment
 
@@ -317,4 +321,77 @@ pub spec fn Alignment.has_left_first(
       }
     }
   }
+}
+
+// What the private helpers promise, and what the loops keep true.
+
+// These are as many of a layout's runs as have been listed so far.
+spec fn are_first_runs(gaps: [Span], placed: Layout) -> Bool {
+  every index, gap in gaps {
+    gap.start == placed.run_start(index) and gap.end == placed.run_end(index)
+  }
+}
+
+// The group's rows have moved, except for those that are waiting, and no other row has.
+spec fn Alignment.is_partway(
+  self,
+  group: [Str],
+  waiting: SpecSet<Str>,
+  columns: Span,
+  distance: Int,
+  before: Alignment<T>,
+) -> Bool {
+  every name: Text {
+    if group.has(name) and not waiting.has(name) {
+      @has_moved(name, columns, distance, before)
+    } else {
+      identical(@rows.get(name), before.rows.get(name))
+    }
+  }
+}
+
+// The layout's items are side by side, with the first of them in the column `start`.
+spec fn is_solid_from(filled: Layout, start: Int) -> Bool {
+  every position in 0..filled.size { filled.column(position) == start + position }
+}
+
+// Each item that was in one of `filled`'s columns is now as far from `start` as that column is
+// along `filled`.
+spec fn Row.is_pack_of(self, before: Row<T>, columns: Span, filled: Layout, start: Int) -> Bool {
+  identical(@items, before.items)
+    and @layout.size == before.layout.size
+    and every position in 0..@layout.size {
+      was = before.layout.column(position)
+      now = @layout.column(position)
+      if columns.start <= was < columns.end {
+        0 <= now - start < filled.size and filled.column(now - start) == was
+      } else {
+        now == was
+      }
+    }
+}
+
+spec fn Row.is_spread_of(self, source: Row<T>, map: Layout) -> Bool {
+  identical(@items, source.items) and every position in 0..@items.size {
+    @layout.column(position) == map.column(source.layout.column(position))
+  }
+}
+
+// Each of `side`'s items is where `map` puts its column.
+spec fn Alignment.follows(self, side: Alignment<T>, map: Layout) -> Bool {
+  every name, row in side.rows {
+    every position in 0..row.items.size {
+      @where_is(name, position) == map.column(side.where_is(name, position))
+    }
+  }
+}
+
+// Each of the spans runs forward, within the width.
+spec fn are_within(spans: [Span], width: Int) -> Bool {
+  every span in spans { 0 <= span.start <= span.end <= width }
+}
+
+// None of the layouts has an item in the column.
+spec fn are_blank_at(layouts: [read Layout], column: Int) -> Bool {
+  every placed in layouts { placed.is_gap(column) }
 }

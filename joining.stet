@@ -108,7 +108,7 @@ fn Alignment.add_rows_of<T: Owned + Copy>(edit self, side: Alignment<T>, map: La
       }
     }
 
-    if not @has(name) {
+    if not @rows.has(name) {
       @rows[name] = Row { items: row.items, layout: row.layout.spread(map) }
     }
   }

@@ -2,6 +2,9 @@
 //
 // Only the gaps are stored, as runs. The gaps after the last item aren't stored at all, since they
 // reach to the alignment's edge, wherever that is.
+//
+// A *stretch* is some items that are side by side, with no gap among them. A *block* is what a
+// slide moves, and may have gaps inside it.
 
 part proofs/layout
 
@@ -65,8 +68,8 @@ pub fn Layout.gap_before(self, position: Size, width: Size) -> Size {
   @column_of(position) - if position == 0 { 0 } else { @column_of(position - 1) + 1 }
 }
 
-// Counts the items from a position up to the next gap.
-pub fn Layout.block_size(self, first: Size) -> Size {
+// Counts the items from a position to the end of its stretch.
+pub fn Layout.stretch_size(self, first: Size) -> Size {
   require first < @size
   claim 1 <= result <= @size - first
   claim every position in first..first + result {
@@ -151,7 +154,7 @@ pub fn Layout.spread(self, map: Layout) -> Layout {
     decreases @size - moved.size
 
     column = @column_of(moved.size)
-    moved.push(map.column_of(column), min(@block_size(moved.size), map.block_size(column)))
+    moved.push(map.column_of(column), min(@stretch_size(moved.size), map.stretch_size(column)))
   }
 
   moved
@@ -177,7 +180,17 @@ pub fn Layout.gather(self, map: Layout) -> Layout {
 
     // The column isn't one of the map's gaps, so the map has a position there.
     prove target < map.size and map.column(target) == column
-    moved.push(target, min(@block_size(moved.size), map.block_size(target)))
+    count = @stretch_size(moved.size)
+
+    // Nor does the map have a gap inside this stretch, so all of it moves together.
+    spec reach = map.stretch_size(target)
+    prove count <= reach by {
+      if reach < count {
+        prove @column(moved.size + reach) == column + reach, map.is_gap(column + reach)
+      }
+    }
+
+    moved.push(target, count)
   }
 
   moved

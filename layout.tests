@@ -1,10 +1,10 @@
 // Each pair is a number of gaps, and then a number of items.
-type Blocks = List<(Few, Few)>
+type Stretches = List<(Few, Few)>
 type Few = Int where 0 <= it <= 3
 
-test "a layout agrees with a plain list of columns" (blocks: Blocks) {
+test "a layout agrees with a plain list of columns" (stretches: Stretches) {
   var layout = Layout.solid(0), columns = List<Int>(), next = 0
-  for (gaps, items) in blocks {
+  for (gaps, items) in stretches {
     layout.push(next + gaps, items)
     for offset in 0..items { columns.push(next + gaps + offset) }
     next += gaps + items

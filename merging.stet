@@ -35,7 +35,7 @@ pub fn merge(left: Layout, left_width: Size, right: Layout, right_width: Size) -
     prove merged.joins_just(left, right, position)
     if position == left.size { return merged }
 
-    count = min(left.block_size(position), right.block_size(position))
+    count = min(left.stretch_size(position), right.stretch_size(position))
     merged.left.push(merged.width, count)
     merged.right.push(merged.width, count)
     merged.width += count

@@ -35,34 +35,12 @@ pub fn Alignment.pack_group(edit self, group: [Str], columns: Span, side: Side) 
 
   members = @members(group)
   columns.check_within(@width)
-
-  var blocks = List<Span>()
-  for name in members {
-    invariant every column in 0..@width {
-      covers(blocks, column)
-        == (columns.has(column)
-          and any done in group { not _rest.has(done) and not @is_gap(done, column) })
-    }
-
-    add_blocks(edit blocks, @row(name).layout_in(columns))
-  }
-
-  filled = overlay(blocks, @width)
-
-  // This can't cite `fits_in_span`. A program that trusts the package assumes its lemmas, and then
-  // may not use one to prove a `proved require`, such as that of `Row.pack`.
-  prove filled.size <= columns.end - columns.start by {
-    if filled.size > 0 {
-      prove not filled.is_gap(filled.column(0)), not filled.is_gap(filled.column(filled.size - 1))
-    }
-  }
-
+  filled = overlay(@layouts_of(members), columns)
   start = match side {
     :left => columns.start
     :right => columns.end - filled.size
   }
 
-  proof packed_has_no_gaps(before, group, columns, side, filled, filled.size)
   for name in members {
     invariant @names() == before.names() and @has_items_of(before) and @width == before.width
     invariant every other: Text {
@@ -80,6 +58,8 @@ pub fn Alignment.pack_group(edit self, group: [Str], columns: Span, side: Side) 
     @row(name).pack(columns, filled, start)
   }
 
+  // These follow the loop so that no `proved require` can rest on them (see definitions.stet).
+  proof packed_has_no_gaps(before, group, columns, side, filled, filled.size)
   proof packs_group(self, before, group, columns, side, filled, start)
 }
 

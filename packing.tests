@@ -41,7 +41,7 @@ test "a pack keeps the gaps that hold a group lined up" {
   expect packed("a=-A-- b=---C", ["a", "b"], Span(0, 4), :left) == "a=A--- b=-C--"
 }
 
-test "a span can end in the middle of a block of items" {
+test "a span can end in the middle of a stretch of items" {
   expect packed("a=AC--GT", ["a"], Span(1, 5), :left) == "a=ACG--T"
   expect packed("a=AC--GT", ["a"], Span(1, 5), :right) == "a=A--CGT"
 }

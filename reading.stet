@@ -91,7 +91,7 @@ pub fn Alignment.padded<T: Owned + Copy>(self, name: Str, columns: Span, blank: 
 
     decreases positions.end - position
 
-    count = min(row.layout.block_size(position), positions.end - position)
+    count = min(row.layout.stretch_size(position), positions.end - position)
     cells.grow_to(row.layout.column_of(position) - columns.start, blank)
     prove every offset in cells.size..cells.size + count {
       not row.layout.is_gap(columns.start + offset)

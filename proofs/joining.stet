@@ -2,21 +2,6 @@
 
 part of alignment
 
-spec fn Row.is_spread_of(self, source: Row<T>, map: Layout) -> Bool {
-  identical(@items, source.items) and every position in 0..@items.size {
-    @layout.column(position) == map.column(source.layout.column(position))
-  }
-}
-
-// Each of `side`'s items is where `map` puts its column.
-spec fn Alignment.follows(self, side: Alignment<T>, map: Layout) -> Bool {
-  every name, row in side.rows {
-    every position in 0..row.items.size {
-      @where_is(name, position) == map.column(side.where_is(name, position))
-    }
-  }
-}
-
 proof fn keeps_lined_up<T: Owned>(joined: Alignment<T>, side: Alignment<T>, map: Layout) {
   require joined.follows(side, map)
   claim joined.lines_up_as(side)

@@ -12,27 +12,6 @@ spec fn Alignment.fills(self, group: [Str], columns: Span, filled: Layout) -> Bo
     }
 }
 
-// The layout's items are side by side, with the first of them in the column `start`.
-spec fn is_solid_from(filled: Layout, start: Int) -> Bool {
-  every position in 0..filled.size { filled.column(position) == start + position }
-}
-
-// Each item that was in one of `filled`'s columns is now as far from `start` as that column is
-// along `filled`.
-spec fn Row.is_pack_of(self, before: Row<T>, columns: Span, filled: Layout, start: Int) -> Bool {
-  identical(@items, before.items)
-    and @layout.size == before.layout.size
-    and every position in 0..@layout.size {
-      was = before.layout.column(position)
-      now = @layout.column(position)
-      if columns.start <= was < columns.end {
-        0 <= now - start < filled.size and filled.column(now - start) == was
-      } else {
-        now == was
-      }
-    }
-}
-
 proof fn fits_in_span<T: Owned>(rows: Alignment<T>, group: [Str], columns: Span, filled: Layout) {
   require rows.fills(group, columns, filled)
   claim every position in 0..filled.size { columns.start <= filled.column(position) < columns.end }

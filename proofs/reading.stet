@@ -2,13 +2,6 @@
 
 part of alignment
 
-// These are as many of a layout's runs as have been listed so far.
-spec fn are_first_runs(gaps: [Span], placed: Layout) -> Bool {
-  every index, gap in gaps {
-    gap.start == placed.run_start(index) and gap.end == placed.run_end(index)
-  }
-}
-
 // These are a layout's runs, and then any columns that are left after its last item.
 spec fn are_runs(gaps: [Span], placed: Layout, width: Int) -> Bool {
   placed.fits(width)
