@@ -31,6 +31,10 @@ pub fn Grid.taken(self, row: Int) -> List<Int> {
   List.filled_by(@width, column => column).filter(column => @rows[row][column] != blank)
 }
 
+pub fn Grid.is_blank(self, group: [Int], column: Int) -> Bool {
+  group.all(row => @rows[row][column] == blank)
+}
+
 pub fn Grid.locate(self, row: Int, column: Int) -> Place {
   taken = @taken(row)
   if taken.find(column) is some(position) { return :item(position) }
@@ -40,32 +44,48 @@ pub fn Grid.locate(self, row: Int, column: Int) -> Place {
 pub fn Grid.carry_span(self, source: Int, span: Span, target: Int) -> Span {
   first = @taken(source).get(span.start) else @width
   start = @taken(target).count(column => column < first)
-  if span.start == span.end { return Span(start, start) }
+  if span.start == span.end { return Span { start, end: start } }
   last = @taken(source)[span.end - 1]
-  Span(start, start + @taken(target).count(column => first <= column <= last))
+  Span { start, end: start + @taken(target).count(column => first <= column <= last) }
 }
 
-// Each edit returns false or none if it's refused.
+// Each edit takes the same arguments as the package's, with a row's index for its name, and is
+// refused by failing with the same `Problem`. If several arguments are bad, the package may name
+// any of them, so these check them in the order that it does.
 
-pub fn Grid.open_gap(edit self, row: Int, column: Int, count: Int) -> Bool {
-  if column < 0 or column > @width or count < 0 { return false }
+fn check_span(span: Span, size: Int) fails Problem {
+  if not (0 <= span.start <= span.end <= size) { fail :bad_span(span) }
+}
+
+fn Grid.check_opening(self, column: Int, count: Int) fails Problem {
+  if column < 0 or column > @width { fail :no_such_column(column) }
+  if count < 0 { fail :negative_count(count) }
+}
+
+fn Grid.check_closing(self, group: [Int], column: Int, count: Int) fails Problem {
+  @check_opening(column, count)
+  if column + count > @width { fail :no_such_column(@width) }
+  for closing in column..column + count {
+    if not @is_blank(group, closing) { fail :not_a_gap(closing) }
+  }
+}
+
+pub fn Grid.open_gap(edit self, row: Int, column: Int, count: Int) fails Problem {
+  @check_opening(column, count)
   edit cells = @rows[row]
   for _ in 0..count { cells.insert(column, blank) }
   while cells.size > max(@width, column + count) and cells.last() == blank { cells.pop() }
   @fill_out()
-  true
 }
 
-pub fn Grid.close_gap(edit self, row: Int, column: Int, count: Int) -> Bool {
-  cells = @rows[row].slice(column, column + count) else return false
-  if cells.any(cell => cell != blank) { return false }
+pub fn Grid.close_gap(edit self, row: Int, column: Int, count: Int) fails Problem {
+  @check_closing([row], column, count)
   @rows[row].remove_range(column, column + count)
   @fill_out()
-  true
 }
 
-pub fn Grid.cut(edit self, columns: Span) -> Grid? {
-  if not (0 <= columns.start <= columns.end <= @width) { return none }
+pub fn Grid.cut(edit self, columns: Span) -> Grid fails Problem {
+  check_span(columns, @width)
   piece = @rows.map(row => copy row[columns.start..columns.end])
   for edit row in @rows { row.remove_range(columns.start, columns.end) }
   @width -= columns.end - columns.start
@@ -73,8 +93,8 @@ pub fn Grid.cut(edit self, columns: Span) -> Grid? {
 }
 
 // Moves the block one column at a time, for as long as the cell ahead of it is blank.
-pub fn Grid.slide(edit self, row: Int, block: Span, distance: Int) -> Int? {
-  if not (0 <= block.start <= block.end <= @taken(row).size) { return none }
+pub fn Grid.slide(edit self, row: Int, block: Span, distance: Int) -> Int fails Problem {
+  check_span(block, @taken(row).size)
   var moved = 0
   while moved != distance and block.start < block.end {
     first = @taken(row)[block.start]
@@ -89,37 +109,25 @@ pub fn Grid.slide(edit self, row: Int, block: Span, distance: Int) -> Int? {
   moved
 }
 
-pub fn Grid.open_group_gap(edit self, group: [Int], column: Int, count: Int) -> Bool {
-  if column < 0 or column > @width or count < 0 { return false }
+pub fn Grid.open_group_gap(edit self, group: [Int], column: Int, count: Int) fails Problem {
+  @check_opening(column, count)
   for row in 0..@rows.size {
-    if group.has(row) { _ = @open_gap(row, column, count) }
+    if group.has(row) { @open_gap(row, column, count) }
   }
-
-  true
 }
 
-pub fn Grid.is_blank(self, group: [Int], column: Int) -> Bool {
-  group.all(row => @rows[row][column] == blank)
-}
-
-// This one fails if it's refused, to say which column was in the way.
 pub fn Grid.close_group_gap(edit self, group: [Int], column: Int, count: Int) fails Problem {
-  if column < 0 or column > @width { fail :no_such_column(column) }
-  if count < 0 { fail :negative_count(count) }
-  if column + count > @width { fail :no_such_column(@width) }
-  for closing in column..column + count {
-    if not @is_blank(group, closing) { fail :not_a_gap(closing) }
-  }
-
+  @check_closing(group, column, count)
   for row in 0..@rows.size {
-    if group.has(row) { _ = @close_gap(row, column, count) }
+    if group.has(row) { @close_gap(row, column, count) }
   }
 }
 
 // Moves the block one column at a time, for as long as the column ahead of it is blank in the
 // group.
-pub fn Grid.slide_group(edit self, group: [Int], columns: Span, distance: Int) -> Int? {
-  if not (0 <= columns.start <= columns.end <= @width) { return none }
+pub fn Grid.slide_group(edit self, group: [Int], columns: Span, distance: Int) -> Int
+    fails Problem {
+  check_span(columns, @width)
   block = List
     .filled_by(@width, column => column)
     .filter(column => columns.start <= column < columns.end and not @is_blank(group, column))
@@ -143,8 +151,8 @@ pub fn Grid.slide_group(edit self, group: [Int], columns: Span, distance: Int) -
 
 // Moves the group's cells a step toward the side wherever the column ahead is blank in the group,
 // as many times over as the span has columns.
-pub fn Grid.pack_group(edit self, group: [Int], columns: Span, side: Side) -> Bool {
-  if not (0 <= columns.start <= columns.end <= @width) { return false }
+pub fn Grid.pack_group(edit self, group: [Int], columns: Span, side: Side) fails Problem {
+  check_span(columns, @width)
   for _ in columns.start..columns.end {
     for column in columns.start + 1..columns.end {
       if not @is_blank(group, if side is :left { column - 1 } else { column }) { continue }
@@ -153,8 +161,6 @@ pub fn Grid.pack_group(edit self, group: [Int], columns: Span, side: Side) -> Bo
       }
     }
   }
-
-  true
 }
 
 // Looks at each column of the span in turn.
@@ -165,15 +171,15 @@ pub fn Grid.blank_columns(self, group: [Int], columns: Span) -> List<Span> {
     if runs.last()?.end == column {
       runs[runs.size - 1].end += 1
     } else {
-      runs.push(Span(column, column + 1))
+      runs.push(Span { start: column, end: column + 1 })
     }
   }
 
   runs
 }
 
-pub fn Grid.drop_blank_columns(edit self, columns: Span) -> List<Span>? {
-  if not (0 <= columns.start <= columns.end <= @width) { return none }
+pub fn Grid.drop_blank_columns(edit self, columns: Span) -> List<Span> fails Problem {
+  check_span(columns, @width)
   runs = @blank_columns(List.filled_by(@rows.size, row => row), columns)
   for run in runs.reversed() { _ = @cut(run) }
   runs

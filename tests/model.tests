@@ -1,6 +1,6 @@
 // Runs generated edits on both an Alignment and a Grid, and compares all that can be read of them.
 
-import alignment { Alignment, Side, Span }
+import alignment { Alignment, Problem, Side, Span }
 import ./grid { Grid, blank, cells_of }
 
 // In a row's shape, true is an item and false is a gap.
@@ -11,21 +11,25 @@ type Group = List<RowIndex> where it.size <= 4
 // These reach a little outside what's allowed, so that refusals are compared too.
 type Index = Int where -1 <= it <= 10
 type Count = Int where -1 <= it <= 4
+type NearSpan = Span where -1 <= it.start <= 10 and -2 <= it.end <= 14
 
+// Each has the arguments of the call that it's named for.
 type Step =
   | open_gap(RowIndex, Index, Count)
   | close_gap(RowIndex, Index, Count)
-  | slide(RowIndex, Index, Count, Int)
-  | cut(Index, Count)
+  | slide(RowIndex, NearSpan, Int)
+  | cut(NearSpan)
   | open_group_gap(Group, Index, Count)
   | close_group_gap(Group, Index, Count)
-  | slide_group(Group, Index, Count, Int)
-  | pack_group(Group, Index, Index, Side)
-  | drop_blank_columns(Index, Index)
+  | slide_group(Group, NearSpan, Int)
+  | pack_group(Group, NearSpan, Side)
+  | drop_blank_columns(NearSpan)
+
+type Answer = done | moved(Int) | piece(Grid) | dropped(List<Span>) | refused(Problem)
 
 type Steps = List<Step> where it.size <= 30
 
-type RowStep = add(RowIndex, Shape) | remove(RowIndex) | cut(Index, Count)
+type RowStep = add(RowIndex, Shape) | remove(RowIndex) | cut(NearSpan)
 type RowSteps = List<RowStep> where it.size <= 30
 
 // Each names one of three versions of an alignment. `keep` copies the first over the second.
@@ -70,7 +74,7 @@ test "rows come and go as in a plain grid" (steps: RowSteps) {
           expect rows.remove_row(name) fails :no_such_row(name)
         }
       }
-      :cut(start, size) => take_step(edit rows, edit model, :cut(start, size))
+      :cut(columns) => take_step(edit rows, edit model, :cut(columns))
     }
 
     expect rows.names() == names
@@ -147,18 +151,20 @@ test "every short list of gaps is placed or refused as in a plain grid" {
 test "every slide of two short rows agrees with a plain grid" {
   for_each_short_grid((model, columns) => {
     for distance in [-9, -1, 1, 9] {
-      expect_same_step(
-        model,
-        :slide_group([0, 1], columns.start, columns.end - columns.start, distance),
-      )
+      expect_same_step(model, :slide_group([0, 1], columns, distance))
+      expect_same_step(model, :slide(0, columns, distance))
     }
   })
+}
+
+test "every cut of two short rows agrees with a plain grid" {
+  for_each_short_grid((model, columns) => expect_same_step(model, :cut(columns)))
 }
 
 test "every pack of two short rows agrees with a plain grid, and a second changes nothing" {
   side = each(Side.all)
   for_each_short_grid((model, columns) => {
-    expect_same_step(model, :pack_group([0, 1], columns.start, columns.end, side))
+    expect_same_step(model, :pack_group([0, 1], columns, side))
 
     var rows = alignment_of(model)
     rows.pack_group(["0", "1"], columns, side)
@@ -171,7 +177,7 @@ test "every pack of two short rows agrees with a plain grid, and a second change
 
 test "every drop from two short rows agrees with a plain grid, and changes no carry" {
   for_each_short_grid((model, columns) => {
-    expect_same_step(model, :drop_blank_columns(columns.start, columns.end))
+    expect_same_step(model, :drop_blank_columns(columns))
 
     var rows = alignment_of(model)
     rows.drop_blank_columns(columns)
@@ -206,72 +212,45 @@ fn expect_same_row(items: [Int], gaps: [Span]) {
   expect_same(rows, Grid { rows: [cells], width: cells.size })
 }
 
+// Makes a step's call on both, and expects the same answer or the same refusal.
 fn take_step(edit rows: Alignment<Int>, edit model: Grid, step: Step) {
-  match step {
-    :open_gap(row, column, count) => if model.open_gap(row, column, count) {
-      rows.open_gap("{row}", column, count)
-    } else {
-      expect rows.open_gap("{row}", column, count) fails _
-    }
-    :close_gap(row, column, count) => if model.close_gap(row, column, count) {
-      rows.close_gap("{row}", column, count)
-    } else {
-      expect rows.close_gap("{row}", column, count) fails _
-    }
-    :slide(row, start, size, distance) => {
-      block = Span(start, start + size)
-      if model.slide(row, block, distance) is some(moved) {
-        expect rows.slide("{row}", block, distance) == moved
-      } else {
-        expect rows.slide("{row}", block, distance) fails :bad_span(block)
-      }
-    }
-    :cut(start, size) => {
-      columns = Span(start, start + size)
-      if model.cut(columns) is some(piece) {
-        expect_same(rows.cut(columns), piece)
-      } else {
-        expect rows.cut(columns) fails :bad_span(columns)
-      }
-    }
-    :open_group_gap(group, column, count) => if model.open_group_gap(group, column, count) {
-      rows.open_group_gap(names_of(group), column, count)
-    } else {
-      expect rows.open_group_gap(names_of(group), column, count) fails _
-    }
-    :close_group_gap(group, column, count) => {
-      model.close_group_gap(group, column, count) catch problem {
-        expect rows.close_group_gap(names_of(group), column, count) fails problem
-        return
-      }
+  answer = call_alignment(edit rows, step) catch problem { :refused(problem) }
+  expected = call_grid(edit model, step) catch problem { :refused(problem) }
+  expect answer == expected
+}
 
-      rows.close_group_gap(names_of(group), column, count)
-    }
-    :slide_group(group, start, size, distance) => {
-      columns = Span(start, start + size)
-      if model.slide_group(group, columns, distance) is some(moved) {
-        expect rows.slide_group(names_of(group), columns, distance) == moved
-      } else {
-        expect rows.slide_group(names_of(group), columns, distance) fails :bad_span(columns)
-      }
-    }
-    :pack_group(group, start, end, side) => {
-      columns = Span(start, end)
-      if model.pack_group(group, columns, side) {
-        rows.pack_group(names_of(group), columns, side)
-      } else {
-        expect rows.pack_group(names_of(group), columns, side) fails :bad_span(columns)
-      }
-    }
-    :drop_blank_columns(start, end) => {
-      columns = Span(start, end)
-      if model.drop_blank_columns(columns) is some(runs) {
-        expect rows.drop_blank_columns(columns) == runs
-      } else {
-        expect rows.drop_blank_columns(columns) fails :bad_span(columns)
-      }
-    }
+fn call_alignment(edit rows: Alignment<Int>, step: Step) -> Answer fails Problem {
+  match step {
+    :open_gap(row, column, count) => rows.open_gap("{row}", column, count)
+    :close_gap(row, column, count) => rows.close_gap("{row}", column, count)
+    :slide(row, block, distance) => return :moved(rows.slide("{row}", block, distance))
+    :cut(columns) => return :piece(checked_grid(rows.cut(columns)))
+    :open_group_gap(group, column, count) => rows.open_group_gap(names_of(group), column, count)
+    :close_group_gap(group, column, count) => rows.close_group_gap(names_of(group), column, count)
+    :slide_group(group, columns, distance) =>
+      return :moved(rows.slide_group(names_of(group), columns, distance))
+    :pack_group(group, columns, side) => rows.pack_group(names_of(group), columns, side)
+    :drop_blank_columns(columns) => return :dropped(rows.drop_blank_columns(columns))
   }
+
+  :done
+}
+
+fn call_grid(edit model: Grid, step: Step) -> Answer fails Problem {
+  match step {
+    :open_gap(row, column, count) => model.open_gap(row, column, count)
+    :close_gap(row, column, count) => model.close_gap(row, column, count)
+    :slide(row, block, distance) => return :moved(model.slide(row, block, distance))
+    :cut(columns) => return :piece(model.cut(columns))
+    :open_group_gap(group, column, count) => model.open_group_gap(group, column, count)
+    :close_group_gap(group, column, count) => model.close_group_gap(group, column, count)
+    :slide_group(group, columns, distance) =>
+      return :moved(model.slide_group(group, columns, distance))
+    :pack_group(group, columns, side) => model.pack_group(group, columns, side)
+    :drop_blank_columns(columns) => return :dropped(model.drop_blank_columns(columns))
+  }
+
+  :done
 }
 
 // No two items are equal, so one that's swapped for another is noticed.
@@ -295,25 +274,27 @@ fn alignment_of(model: Grid) -> Alignment<Int> {
 
 fn names_of(group: [Int]) -> List<Text> { group.map(row => "{row}") }
 
-fn expect_same(rows: Alignment<Int>, model: Grid) {
-  expect rows.width == model.width
-  expect rows.names().map(name => rows.padded(name, rows.all_columns(), blank)) == model.rows
-  for column in 0..model.width {
-    expect rows.column(column).map(cell => cell else blank) == model.rows.map(row => row[column])
+fn expect_same(rows: Alignment<Int>, model: Grid) { expect checked_grid(rows) == model }
+
+// Reads an alignment's cells, and checks that every other way of reading it agrees with them.
+fn checked_grid(rows: Alignment<Int>) -> Grid {
+  cells = rows.names().map(name => rows.padded(name, rows.all_columns(), blank))
+  for column in 0..rows.width {
+    expect rows.column(column).map(cell => cell else blank) == cells.map(row => row[column])
   }
 
   // The runs are as long as they can be, and rebuild the same rows.
   var rebuilt = Alignment<Int>.new()
   for row, name in rows.names() {
     gaps = rows.gaps(name)
-    expect gaps.size
-      == model.rows[row].chunks_by(cell => cell == blank).count(run => run[0] == blank)
+    expect gaps.size == cells[row].chunks_by(cell => cell == blank).count(run => run[0] == blank)
     rebuilt.add_row(name, rows.items(name), gaps)
-    expect rebuilt.padded(name, rebuilt.all_columns(), blank) == model.rows[row]
+    expect rebuilt.padded(name, rebuilt.all_columns(), blank) == cells[row]
   }
 
   // With no rows, there's nothing to rebuild the width from.
-  expect (rebuilt == rows) == (model.rows.size > 0 or model.width == 0)
+  expect (rebuilt == rows) == (cells.size > 0 or rows.width == 0)
+  Grid { rows: cells, width: rows.width }
 }
 
 fn expect_same_carries(rows: Alignment<Int>, model: Grid) {
