@@ -4,7 +4,7 @@ import ./tests/helpers { aligned, picture, widest }
 test "the columns that are blank in a group are listed as whole runs" {
   rows = aligned("a=-A---C-- b=-A-T-C--")
   expect rows.blank_columns(["a"]) == [Span(0, 1), Span(2, 5), Span(6, 8)]
-  expect rows.blank_columns(each("a b", "b a b").words().list())
+  expect rows.blank_columns(each<[Str]>(["a", "b"], ["b", "a", "b"]))
     == [Span(0, 1), Span(2, 3), Span(4, 5), Span(6, 8)]
   expect rows.blank_columns([]) == [Span(0, 8)]
   expect rows.blank_columns(["a", "z"]) fails :no_such_row("z")

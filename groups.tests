@@ -3,7 +3,7 @@ import ./tests/helpers { aligned, picture, widest }
 
 test "a gap opens once in each of a group's rows, however they're listed" {
   var rows = aligned("a=ACGT-- b=AC-TA- c=ACGTAC")
-  rows.open_group_gap(each("a b", "b a b").words().list(), 2, 2)
+  rows.open_group_gap(each<[Str]>(["a", "b"], ["b", "a", "b"]), 2, 2)
   expect picture(rows) == "a=AC--GT- b=AC---TA c=ACGTAC-"
 }
 
@@ -24,7 +24,7 @@ test "opening a gap in the empty group changes nothing" {
 test "a group's gap isn't opened if a name, the column or the count is bad" {
   var rows = aligned("a=ACGT-- b=AC-TA- c=ACGTAC")
   expect rows.open_group_gap(["a", "z"], 2, 2) fails :no_such_row("z")
-  group = each("a b", "").words().list()
+  group = each<[Str]>(["a", "b"], [])
   column = each(-1, 7)
   expect rows.open_group_gap(group, column) fails :no_such_column(column)
   expect rows.open_group_gap(group, 2, -1) fails :negative_count(-1)
@@ -43,13 +43,14 @@ test "a gap that's too wide for one of a group's rows opens in none" {
 
 test "a gap closes once in each of a group's rows, and the width stays" {
   var rows = aligned("a=A--CG b=A-TCG c=ACTCG")
-  rows.close_group_gap(each("a b", "b a b").words().list(), 1)
+  rows.close_group_gap(each<[Str]>(["a", "b"], ["b", "a", "b"]), 1)
   expect picture(rows) == "a=A-CG- b=ATCG- c=ACTCG"
 }
 
 test "a close that's blocked names the group's leftmost item there, and closes no row" {
   var rows = aligned("a=A--CG b=A-TCG c=ACTCG")
-  expect rows.close_group_gap(each("a b", "b a").words().list(), 1, each(2, 3)) fails :not_a_gap(2)
+  group = each<[Str]>(["a", "b"], ["b", "a"])
+  expect rows.close_group_gap(group, 1, each(2, 3)) fails :not_a_gap(2)
   expect picture(rows) == "a=A--CG b=A-TCG c=ACTCG"
 }
 
@@ -62,7 +63,7 @@ test "closing a gap in the empty group changes nothing" {
 test "a group's gap isn't closed if a name, the column or the count is bad" {
   var rows = aligned("a=A--C- b=A-T--")
   expect rows.close_group_gap(["a", "z"], 1) fails :no_such_row("z")
-  group = each("a b", "").words().list()
+  group = each<[Str]>(["a", "b"], [])
   column = each(-1, 6)
   expect rows.close_group_gap(group, column) fails :no_such_column(column)
   expect rows.close_group_gap(group, 1, -1) fails :negative_count(-1)
@@ -78,7 +79,7 @@ test "a group's gap can be closed across 2^56 columns" {
 
 test "a group's block slides as one, and other rows don't stop it" {
   var rows = aligned("a=AC---G b=AC--TG c=ATTCTG")
-  group = each("a b", "b a b").words().list()
+  group = each<[Str]>(["a", "b"], ["b", "a", "b"])
   expect rows.slide_group(group, Span(1, 2), each(9, Int.max_value())) == 2
   expect picture(rows) == "a=A--C-G b=A--CTG c=ATTCTG"
   expect rows.slide_group(group, Span(3, 4), -2) == -2
@@ -115,7 +116,7 @@ test "a group's slide is refused if a name or the span is bad" {
   var rows = aligned("a=--AC-- b=---C--")
   expect rows.slide_group(["a", "z"], Span(0, 6), 1) fails :no_such_row("z")
   columns = each(Span(0, 7), Span(-1, 3), Span(3, 2))
-  expect rows.slide_group(each("a b", "").words().list(), columns, 1) fails :bad_span(columns)
+  expect rows.slide_group(each<[Str]>(["a", "b"], []), columns, 1) fails :bad_span(columns)
   expect picture(rows) == "a=--AC-- b=---C--"
 }
 

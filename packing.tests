@@ -17,7 +17,7 @@ test "a pack moves items to one side of the span, and no further" {
 
 test "a pack moves each of a group's rows once, however they're listed" {
   before = "a=-A-C-G b=-T-C-G c=A--C-G"
-  group = each("a b", "b a b").words().list()
+  group = each<[Str]>(["a", "b"], ["b", "a", "b"])
   expect packed(before, group, Span(0, 5), :left) == "a=AC---G b=TC---G c=A--C-G"
   expect packed(before, group, Span(0, 5), :right) == "a=---ACG b=---TCG c=A--C-G"
 }
@@ -58,7 +58,7 @@ test "a pack is refused if a name or the span is bad" {
   side = each(Side.all)
   expect rows.pack_group(["a", "z"], Span(0, 4), side) fails :no_such_row("z")
   columns = each(Span(0, 5), Span(3, 2), Span(-1, 3), Span(Int.min_value(), Int.max_value()))
-  expect rows.pack_group(each("a", "").words().list(), columns, side) fails :bad_span(columns)
+  expect rows.pack_group(each<[Str]>(["a"], []), columns, side) fails :bad_span(columns)
   expect picture(rows) == "a=-A-C"
 }
 
