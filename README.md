@@ -216,9 +216,9 @@ which checks that, and releases such a program. It takes too long to be among th
   columns that are blank in every row end up. tests/ compares joins, edits and reads with a plain
   grid of cells.
 - The wording of each `Problem`, and the default arguments.
-- That a join, a cut and the edits finish on rows with two million runs, in test/large.stet.
+- That a join, a cut and the edits finish on rows with two million runs, in test/large_rows.stet.
 - That the group calls and a drop finish on 20 rows of 100,000 runs and on 200,000 short rows, in
-  test/groups.stet.
+  test/large_groups.stet.
 - That 30 copies of 100 MB of bases, and 320 more across every kind of gap edit, stay under 300 MB,
   in test/undo.stet.
 - That an alignment and its copies never change each other, which is a rule of Stet's for any value.

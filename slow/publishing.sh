@@ -2,8 +2,8 @@
 # Publishes the package to an empty folder, and checks that programs can rely on its proofs.
 # It takes over a minute, so the gate leaves it out. Run it from the package's folder.
 
-. test/importer.sh
-. "$package/test/calls.sh"
+. test/helpers/importer.sh
+. "$package/test/helpers/calls.sh"
 
 # Publishing writes into the package's folder, which other scripts are reading, so use a copy.
 mkdir "$work/package" "$work/published"

@@ -3,12 +3,9 @@
 
 import alignment { Alignment, Span }
 import unix { Process }
+import ./helpers/checks { confirm }
 
 const row_size = 5_000_000
-
-fn confirm(holds: Bool, what: Str) {
-  if not holds { panic("wrong: {what}") }
-}
 
 fn check_memory() {
   :ok(_, _, peak) = Process.resource_usage() else panic("the peak memory can't be read")

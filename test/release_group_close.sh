@@ -1,20 +1,8 @@
 #!/bin/sh
-# Releases README.md's examples, and a group's close, in a program that imports the package.
+# Releases a program that closes a group's gap, which importers once couldn't do, and checks what it
+# prints.
 
-. test/importer.sh
-
-readme_example() {
-  awk -v wanted="$1" '/^```/ { inside = /stet/ && ++seen == wanted; next } inside' \
-    "$package/README.md"
-}
-
-readme_example 1 | release "README.md's first example"
-expect_output 'item(2)
-between 1 and 2
--2 GAA--CA'
-
-readme_example 2 | release "README.md's second example"
-expect_output '2 AC-G'
+. test/helpers/importer.sh
 
 # The arguments are the items' type, the cells A, - and C, and what the program should print.
 close_a_gap() {

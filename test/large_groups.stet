@@ -3,13 +3,10 @@
 // finish.
 
 import alignment { Alignment, Side, Span }
+import ./helpers/checks { confirm }
 
 const run_count = 100_000
 const row_count = 200_000
-
-fn confirm(holds: Bool, what: Str) {
-  if not holds { panic("wrong: {what}") }
-}
 
 // In every 60 columns, each row has a gap of 10 that starts at 40, 41 or 42. So 42..50 are blank.
 fn check_long_rows() {

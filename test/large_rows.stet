@@ -2,6 +2,7 @@
 // where the items end up. A step that took quadratic time wouldn't finish.
 
 import alignment { Alignment, Span }
+import ./helpers/checks { confirm }
 
 const size = 2_000_000
 
@@ -13,10 +14,6 @@ fn striped(name: Str, gap: Int) -> Alignment<u8> {
   rows.add_row("common", List.filled(size, u8('G')), gaps)
   rows.add_row(name, List.filled(size * stride, u8('T')))
   rows
-}
-
-fn confirm(holds: Bool, what: Str) {
-  if not holds { panic("wrong: {what}") }
 }
 
 fn main() {

@@ -2,8 +2,8 @@
 # Releases a program for each of the package's calls. A release only proves the claims that its
 # program needs, so a call could pass among the others and still be refused alone.
 
-. test/importer.sh
-. "$package/test/calls.sh"
+. test/helpers/importer.sh
+. "$package/test/helpers/calls.sh"
 
 status=0
 while read -r call; do

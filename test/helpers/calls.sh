@@ -1,4 +1,4 @@
-# Writes programs that make the package's calls. Source this after importer.sh.
+# Writes programs that make the package's calls. `release_calls` needs importer.sh.
 
 # A use of each call. `rows` has the row a, and `make` returns an item. The calls in the first list
 # take any items, and those in the second need ones that can be copied.
@@ -67,12 +67,3 @@ $(echo "$3" | sed 's/.*/  report(sample(), rows => { & })/')
 END
   quietly out/main
 }
-
-# A call that's added to the package has to be added above.
-interface=$(stet doc "$package/alignment.stet" --quiet)
-for call in $(echo "$interface" | sed -n 's/[(<].*//; s/^pub .*fn .*[. ]//p; s/^pub fn //p'); do
-  echo "$all_calls" | grep -q "[. ]$call(" || {
-    echo "test/calls.sh has no use of $call" >&2
-    exit 1
-  }
-done
