@@ -1,10 +1,15 @@
 # alignment
 
-A Stet package that holds several sequences in shared columns, such as the words of manuscripts or
-the bases of genes. You line them up by hand with gaps, and carry positions from one row to another.
-Each row's items are stored untouched, and its gaps are stored beside them as runs.
+This Stet package lines up related sequences, such as the words of several manuscripts or the bases
+of several genes. Each sequence is a row, and you put gaps into the rows by hand until the items
+that belong together share a column. You can then ask what any item of one row faces in another.
+Moving gaps never changes a row's items, because the gaps are stored apart from them.
 
-Add it with `stet add DIR local/alignment`, where DIR is this folder.
+## Lining up rows
+
+In your program's folder, run `stet add DIR local/alignment`, where DIR is this folder. Put this in
+src/main.stet, and run it with `stet run`. It lines up two genes, carries two positions from one to
+the other, and then slides a base to the left.
 
 ```stet
 import local/alignment { Alignment, Span }
@@ -13,17 +18,26 @@ fn main() {
   var rows = Alignment<u8>.new()
   rows.add_row("human", "GATTACA".bytes)
   rows.add_row("mouse", "GAACA".bytes)
-  rows.open_gap("mouse", 2, 2)  // GA--ACA
+  rows.open_gap("mouse", 2, 2)  // The mouse's row is now GA--ACA.
 
-  Console.print("{rows.carry("human", 4, "mouse")}")  // item(2)
+  // The human's item 4 faces an item of the mouse, but its item 3 faces a gap.
+  Console.print("{rows.carry("human", 4, "mouse")}")
   if rows.carry("human", 3, "mouse") is :gap(some(before), some(after)) {
-    Console.print("between {before} and {after}")  // between 1 and 2
+    Console.print("between {before} and {after}")
   }
 
   moved = rows.slide("mouse", Span(2, 3), -9)  // It stops at the A to its left.
   cells = rows.padded("mouse", rows.all_columns(), '-')
-  Console.print("{moved} {cells.utf8_lossy()}")  // -2 GAA--CA
+  Console.print("{moved} {cells.utf8_lossy()}")
 }
+```
+
+It prints:
+
+```text
+item(2)
+between 1 and 2
+-2 GAA--CA
 ```
 
 Once some rows are lined up, edit them as a group to keep them that way:
@@ -38,14 +52,37 @@ fn main() {
   rows.add_padded("c", "A--CTG", '-')
 
   // Both Cs stop at b's T, so they still share a column.
-  moved = rows.slide_group(["a", "b"], Span(1, 2), 9)  // A--C-G and A--CTG
+  moved = rows.slide_group(["a", "b"], Span(1, 2), 9)  // The rows are now A--C-G and A--CTG.
   rows.drop_blank_columns(rows.all_columns())
   cells = rows.padded("a", rows.all_columns(), '-')
-  Console.print("{moved} {cells.utf8_lossy()}")  // 2 AC-G
+  Console.print("{moved} {cells.utf8_lossy()}")
 }
 ```
 
+It prints:
+
+```text
+2 AC-G
+```
+
 demo/main.stet is a longer example, which collates three copies of a verse with words as its items.
+
+## What you can rely on
+
+These things are proved for any rows and any arguments, with integers as the items:
+
+- Opening, closing, sliding and packing never change a row's items or their order, and all rows have
+  the same number of columns.
+- A position carries to the item in its column, or to the items around the gap that it faces.
+- A slide stops at the first item in its way, and an edit of a group keeps that group lined up.
+- Joining or dropping blank columns loses no item, and a cut returns every item that it removes. All
+  three keep the rows lined up as they were.
+- A call succeeds exactly when its arguments are valid, and one that's refused changes nothing.
+
+The exact columns of a join are only tested. So are the wording of refusals, the default arguments,
+how the calls cope with large rows, and that a program which imports the package can be released.
+Nothing is proved about speed or memory. [Proofs and tests in full](#proofs-and-tests-in-full) has
+the details and the limits.
 
 ## Calls
 
@@ -57,16 +94,16 @@ with `==`, which ignores the order of the rows.
 | Call | What it does |
 |-|-|
 | `add_row(name, items, gaps = [])` | Adds a row. Short rows get gaps at their ends. |
-| `add_padded(name, cells, blank)` | The same, from cells such as `"GA--T"` and `'-'`. A cell that equals the blank is always a gap. It refuses a blank that doesn't equal itself, such as NaN. |
+| `add_padded(name, cells, blank)` | Adds a row from cells and a blank, such as `"GA--T"` and `'-'`. A cell that equals the blank is always a gap. It refuses a blank that doesn't equal itself, such as NaN. |
 | `remove_row(name)` | Removes a row, and returns its items. |
-| `width`, `all_columns()`, `names()`, `has(name)` | The number of columns, their span, and the rows. |
-| `items(name)`, `gaps(name)` | A row's items, and its runs of gaps. `add_row` rebuilds it from those. |
-| `padded(name, columns, blank)` | A row's cells in some columns, with `blank` for each gap. An item that equals the blank looks just like a gap. |
-| `column(column)` | Each row's item in a column, or none for a gap. |
-| `column_of(name, position)`, `columns_of(name, span)` | From positions to columns. |
-| `locate(name, column)`, `positions_in(name, columns)` | From columns to positions. |
-| `carry(source, position, target)` | `:item(position)`, or `:gap(before, after)` with none past a row's end. |
-| `carry_span(source, span, target)` | The target's items under the span. If it faces only gaps, that's the empty span between the two items around them. |
+| `width`, `all_columns()`, `names()`, `has(name)` | These give the number of columns, their span, the rows' names, and whether a row is there. |
+| `items(name)`, `gaps(name)` | These return a row's items and its runs of gaps. `add_row` rebuilds it from those. |
+| `padded(name, columns, blank)` | Returns a row's cells in some columns, with `blank` for each gap. An item that equals the blank looks just like a gap. |
+| `column(column)` | Returns each row's item in a column, or none for a gap. |
+| `column_of(name, position)`, `columns_of(name, span)` | These turn positions into columns. |
+| `locate(name, column)`, `positions_in(name, columns)` | These turn columns into positions. |
+| `carry(source, position, target)` | Returns what the position faces in the target. That's `:item(position)`, or `:gap(before, after)` with none past a row's end. |
+| `carry_span(source, span, target)` | Returns the positions of the target's items under the span. If it faces only gaps, that's the empty span between the two items around them. |
 | `open_gap(name, column, count = 1)` | Pushes one row right. The alignment grows if the row has too few gaps at its end. |
 | `close_gap(name, column, count = 1)` | Pulls one row left, and refuses if an item is in those columns. The width stays, so drop any blank columns that you don't want. |
 | `slide(name, block, distance)` | Moves a span of items, with any gaps among them, until an item or the edge stops it. Returns how far it went, negative for left. |
@@ -91,7 +128,7 @@ it's refused, in none. An empty group is allowed, and an edit of it changes noth
 | `close_group_gap(group, column, count = 1)` | Closes the gap in each row. If any has an item in those columns, it refuses and names the leftmost. |
 | `slide_group(group, columns, distance)` | Moves the group's items in a span of *columns*, until the edge or another item in any of its rows stops them. Returns how far they went. |
 | `pack_group(group, columns, side)` | Pushes the group's items in a span of columns together at its `:left` or `:right` end. The width stays, so drop any blank columns that you don't want. |
-| `blank_columns(group)` | The runs of columns where none of the group's rows has an item. |
+| `blank_columns(group)` | Returns the runs of columns where none of the group's rows has an item. |
 
 A pack keeps its group lined up, so it only squeezes out the columns that are blank in the whole
 group. Packing `-A-C` and `---C` left gives `AC--` and `-C--`. To close all of a row's gaps in the
@@ -134,9 +171,11 @@ A pack copies its rows' runs, and sorts those that are in its span. For all 20 r
 with `kept.add_row(name, rows.items(name), rows.gaps(name))`. Keeping half of 100,000 short rows
 takes 0.13 s that way, and 37 s by removing the others one at a time.
 
-## What's proved
+## Proofs and tests in full
 
-Adding, removing and reading rows:
+### What's proved
+
+These are proved about adding, removing and reading rows:
 - A new alignment has no rows and no columns.
 - `add_row` accepts just the lists of gaps that are in order, don't overlap, start where the items
   can reach and fit in 2^56 columns. It puts the items in the columns that those leave free.
@@ -153,7 +192,7 @@ Adding, removing and reading rows:
   A span carries to exactly the items under it. An empty one stays empty, at the left edge of the
   item that follows it, or else at the alignment's end.
 
-Editing:
+These are proved about edits of one row, cuts and joins:
 - No series of opens, closes and slides changes a row's items or their order. Each moves just the
   items that it should, by the right amount.
 - A slide never passes an item, only stops short when it's touching an item or an edge, and returns
@@ -166,7 +205,7 @@ Editing:
 - After a join, items from the two sides only share a column if they faced the same item of the
   common row. If they faced the same gap in it, the first alignment's are on the left.
 
-Groups and blank columns:
+These are proved about groups and blank columns:
 - A group stays lined up through any series of edits of that whole group: its items that shared a
   column still do, and any that was left of another still is. Those edits change no row's items, and
   move nothing outside the group.
@@ -186,7 +225,7 @@ Groups and blank columns:
   as runs in order. It loses no item, and moves each left by the number of columns dropped before
   it. Every position and span carries as it did.
 
-Throughout:
+These are proved throughout:
 - A call succeeds exactly when its arguments are valid. One that's refused changes nothing, and its
   `Problem` names something that was really wrong.
 - Keeping a copy and editing gaps never copy an item, since they compile for items that can't be
@@ -195,9 +234,10 @@ Throughout:
 - `==` is true just when the widths match, and each name has the same items in the same columns.
 - No index or sum in those calls goes out of range.
 
-The laws about several calls are in proved.stet. `stet publish` proves the claims for any importer,
-so a program that trusts the package can assume them. Before you publish, run slow/publishing.sh,
-which checks that, and releases such a program. It takes too long to be among the other scripts.
+The laws about several calls are in proved.stet, and the definitions that your own claims can use
+are in definitions.stet. `stet publish` proves the claims for any importer, so a program that trusts
+the package can assume them. Before you publish, run slow/publishing.sh, which checks that, and
+releases such a program. It takes too long to be among the other scripts.
 
 ### Where the proofs stop
 
@@ -212,18 +252,24 @@ which checks that, and releases such a program. It takes too long to be among th
 
 ### What's only tested
 
-- The exact columns of a join. Its width and the order of its items are proved, but not where the
-  columns that are blank in every row end up. tests/ compares joins, edits and reads with a plain
+- A join's width and the order of its items are proved, but not where the columns that are blank in
+  every row end up. tests/ compares the exact columns of joins, edits and reads with a plain
   grid of cells.
-- The wording of each `Problem`, and the default arguments.
-- That a join, a cut and the edits finish on rows with two million runs, in test/large_rows.stet.
-- That the group calls and a drop finish on 20 rows of 100,000 runs and on 200,000 short rows, in
-  test/large_groups.stet.
-- That 30 copies of 100 MB of bases, and 320 more across every kind of gap edit, stay under 300 MB,
-  in test/undo.stet.
-- That an alignment and its copies never change each other, which is a rule of Stet's for any value.
-- That a program which imports the package can be released, with no proofs of its own. Scripts in
-  test/ release the two examples above, each call alone with bytes as the items, and all the calls
-  together with five kinds of items.
+- Tests check the wording of each `Problem`, and the default arguments.
+- test/large_rows.stet checks that a join, a cut and the edits finish on rows with two million runs.
+- test/large_groups.stet checks that the group calls and a drop finish on 20 rows of 100,000 runs,
+  and on 200,000 short rows.
+- test/undo.stet checks that 30 copies of 100 MB of bases, and 320 more across every kind of gap
+  edit, stay under 300 MB.
+- Tests check that an alignment and its copies never change each other, which is a rule of Stet's
+  for any value.
+- Scripts in test/ check that a program which imports the package can be released, with no proofs of
+  its own. They release the two examples above, each call alone with bytes as the items, and all the
+  calls together with five kinds of items.
 
 No rule rests on a check of a call's own answer at run time.
+
+## Changing the package
+
+The top of alignment.stet says what each source file holds, and AGENTS.md says where the tests are
+and how to run them.

@@ -1,17 +1,16 @@
 #!/bin/sh
-# Releases README.md's examples in a program that imports the package, and checks what they print.
+# Releases README.md's examples in a program that imports the package, and checks that each prints
+# what README.md shows.
 
 . test/helpers/importer.sh
 
-readme_example() {
-  awk -v wanted="$1" '/^```/ { inside = /stet/ && ++seen == wanted; next } inside' \
-    "$package/README.md"
+# The arguments are a block's language, and which of README.md's blocks in that language to print.
+readme_block() {
+  awk -v fence="\`\`\`$1" -v wanted="$2" \
+    '/^```/ { inside = $0 == fence && ++seen == wanted; next } inside' "$package/README.md"
 }
 
-readme_example 1 | release "README.md's first example"
-expect_output 'item(2)
-between 1 and 2
--2 GAA--CA'
-
-readme_example 2 | release "README.md's second example"
-expect_output '2 AC-G'
+for example in 1 2; do
+  readme_block stet $example | release "README.md's example $example"
+  expect_output "$(readme_block text $example)"
+done
