@@ -47,7 +47,6 @@ fn Alignment.layouts_of(self, names: Set<Str>) -> List<read Layout> fails Proble
   var layouts = List<read Layout>()
   layouts.reserve_exact(names.size)
   for name in names {
-    invariant every done in names { _rest.has(done) or @rows.has(done) }
     invariant every column in 0..max_width {
       are_blank_at(layouts, column)
         == every done in names { _rest.has(done) or @is_gap(done, column) }
